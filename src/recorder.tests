@@ -1,0 +1,29 @@
+// Plays the recorder in tests. It's written from README.md's layout, and shares no code or constant
+// with the server.
+
+// The pointers of a frame in which no packet starts, and of one that holds only filler.
+pub const no_start = 0x7ff
+pub const only_filler = 0x7fe
+
+fn crc16(bytes: [u8]) -> u16 {
+  var register: u16 = 0xffff
+  for byte in bytes {
+    register ^= u16(byte) << 8
+    for _ in 0..8 {
+      register = (register <<% 1) ^ if register >= 0x8000 { 0x1021 } else { 0 }
+    }
+  }
+
+  register
+}
+
+pub fn with_check(bytes: [u8]) -> List<u8> { concat([bytes, crc16(bytes).be_bytes()]) }
+
+pub fn frame(channel: Int, count: Int, pointer: Int, data: [u8]) -> List<u8> {
+  var bytes = List<u8>()
+  bytes.put_be16(u16(0x4000 + (42 << 6) + channel))
+  bytes.put_be32(u32(count << 8))
+  bytes.put_be16(u16(pointer))
+  bytes.extend(data)
+  with_check(bytes)
+}
