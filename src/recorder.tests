@@ -27,3 +27,28 @@ pub fn frame(channel: Int, count: Int, pointer: Int, data: [u8]) -> List<u8> {
   bytes.extend(data)
   with_check(bytes)
 }
+
+pub const marker: [u8] = [0x1a, 0xcf, 0xfc, 0x1d]
+
+// A stream is kept as one item for each bit, so that a test can easily damage it.
+pub fn to_bits(bytes: [u8]) -> List<Bool> {
+  List.filled_by(8 * bytes.size, i => ((bytes[i / 8] >> (7 - i % 8)) & 1) == 1)
+}
+
+// Fills the last byte with zeros.
+pub fn to_bytes(bits: [Bool]) -> List<u8> {
+  var bytes = List.filled(bits.size.ceil_div(8), u8(0))
+  for i, bit in bits {
+    if bit { bytes[i / 8] |= u8(0x80 >> (i % 8)) }
+  }
+
+  bytes
+}
+
+pub fn stream(frames: [List<u8>]) -> List<Bool> {
+  frames.flat_map(bytes => to_bits(concat([marker, bytes])))
+}
+
+pub fn invert(edit bits: [Bool]) {
+  for edit bit in bits { bit = not bit }
+}

@@ -1,0 +1,161 @@
+// Finds frames in a stream of bits that may slip or invert. Each frame comes after a marker, and a
+// frame's position is that of its marker's first bit.
+import ./frame { Frame, FrameSize }
+import ./window { Polarity, Window }
+
+const marker: u32 = 0x1acf_fc1d
+const marker_bits = 32
+
+// How many bits may be wrong in a marker that's where one is due. A hunt needs an exact marker.
+const max_marker_errors = 3
+
+// An alignment gains a point for each good frame, and loses one for each bad frame.
+const max_confidence = 4
+
+type Confidence = Int where 1 <= it <= max_confidence
+
+type Alignment {
+  due: Int,  // the position of the next frame
+  polarity: Polarity,
+  confidence: Confidence,
+}
+
+type State =
+  // There's no alignment, so every position is tried.
+  | hunting
+  // The alignment is healthy, so only the position that's due is tried.
+  | locked(Alignment)
+  // Neither a marker nor a good frame came when one was due. That may be a fade or a slip, so the
+  // alignment is kept while the positions before the next that's due are tried.
+  | coasting(Alignment)
+
+pub data Found {
+  frame: Frame,
+  position: Int,
+  follows_gap: Bool,  // false only if it starts at the bit after the last frame that was found
+}
+
+pub data Counts {
+  frames: Int = 0,
+  damaged: Int = 0,  // frames that were due, and failed their check
+  alignments: Int = 0,
+}
+
+pub type Synchronizer {
+  frame_size: FrameSize,
+  window: Window = Window(),
+  state: State = :hunting,
+  // Where a hunt goes on from. While locked, this waits just past the start of the last good frame.
+  // A slip is only noticed afterward, and this lets the hunt go back for the frames in between.
+  hunt_from: Int = 0,
+  last_frame_end: Int? = none,
+  pub readonly counts: Counts = Counts {},
+}
+
+pub fn Synchronizer.new(frame_size: FrameSize) -> Synchronizer { Synchronizer { frame_size } }
+
+// Takes the stream's next byte, and returns the frames that it lets us find.
+pub fn Synchronizer.push(edit self, byte: u8) -> List<Found> {
+  @window.push(byte)
+  if @can_step() { @catch_up() } else { [] }
+}
+
+// Ends the stream, and returns its last frames. A slip may have brought one in early, and no more
+// bits will come to show that the one that's due is missing.
+pub fn Synchronizer.finish(edit self) -> List<Found> {
+  if @state is :locked(alignment) and @marker_at(alignment.due) is none {
+    @state = :coasting(alignment)
+  }
+
+  @catch_up()
+}
+
+// The number of bits from one marker to the next.
+fn Synchronizer.period(self) -> Int { marker_bits + 8 * @frame_size }
+
+fn Synchronizer.next_position(self) -> Int {
+  if @state is :locked(alignment) { alignment.due } else { @hunt_from }
+}
+
+// Nothing is decided about a position until a whole frame has arrived there.
+fn Synchronizer.can_step(self) -> Bool { @next_position() + @period() <= @window.end() }
+
+fn Synchronizer.catch_up(edit self) -> List<Found> {
+  var frames = List<Found>()
+  while @can_step() {
+    if @step() is some(found) { frames.push(found) }
+  }
+
+  @window.release_before(@hunt_from)
+  frames
+}
+
+// Tries the next position.
+fn Synchronizer.step(edit self) -> Found? {
+  match @state {
+    :locked(alignment) => @check_due(alignment)
+    :coasting(alignment) if @hunt_from == alignment.due => @check_due(alignment)
+    :coasting(_) | :hunting => @hunt()
+  }
+}
+
+// A marker may just be data, so it takes a good frame behind it to start an alignment.
+fn Synchronizer.hunt(edit self) -> Found? {
+  position = @hunt_from
+  @hunt_from += 1
+  polarity = try marker_polarity(@window.word_at(position), 0)
+  good_frame = try @frame_at(position, polarity)
+  @counts.alignments += 1
+  @lock_on(good_frame, position, polarity, 1)
+}
+
+fn Synchronizer.check_due(edit self, alignment: Alignment) -> Found? {
+  Alignment { due, confidence, .. } = alignment
+  seen = @marker_at(due)
+  polarity = seen else alignment.polarity
+  if @frame_at(due, polarity) is some(good_frame) {
+    return @lock_on(good_frame, due, polarity, min(confidence + 1, max_confidence))
+  }
+
+  @counts.damaged += 1
+  if confidence == 1 {
+    @state = :hunting
+  } else {
+    weaker = Alignment { due: due + @period(), polarity, confidence: confidence - 1 }
+    @state = if seen is none { :coasting(weaker) } else { :locked(weaker) }
+  }
+
+  none
+}
+
+fn Synchronizer.lock_on(
+  edit self,
+  take good_frame: Frame,
+  position: Int,
+  polarity: Polarity,
+  confidence: Confidence,
+) -> Found {
+  follows_gap = @last_frame_end != position
+  end = position + @period()
+  @state = :locked(Alignment { due: end, polarity, confidence })
+  @hunt_from = position + 1
+  @last_frame_end = end
+  @counts.frames += 1
+  Found { frame: good_frame, position, follows_gap }
+}
+
+fn Synchronizer.frame_at(self, position: Int, polarity: Polarity) -> Frame? {
+  frame.parse(@window.bytes_at(position + marker_bits, @frame_size, polarity))
+}
+
+// The polarity of the marker at `position`, if bits that are nearly a marker have arrived there.
+fn Synchronizer.marker_at(self, position: Int) -> Polarity? {
+  if position + marker_bits > @window.end() { return none }
+  marker_polarity(@window.word_at(position), max_marker_errors)
+}
+
+fn marker_polarity(word: u32, max_errors: Int) -> Polarity? {
+  errors = (word ^ marker).count_ones()
+  if errors <= max_errors { return :upright }
+  if marker_bits - errors <= max_errors { :inverted } else { none }
+}

@@ -1,0 +1,116 @@
+import ./recorder { invert, to_bits, to_bytes }
+
+const frame_size = 40
+const period = 32 + 8 * frame_size
+
+fn numbered_stream(count: Size, data: [u8] = "thirty bytes of ordinary data.") -> List<Bool> {
+  recorder.stream(List.filled_by(count, i => recorder.frame(1, i, 0, data)))
+}
+
+fn Synchronizer.push_all(edit self, bits: [Bool]) -> List<Found> {
+  var frames = List<Found>()
+  for byte in to_bytes(bits) { frames.append(@push(byte)) }
+  frames
+}
+
+fn find(bits: [Bool]) -> (List<Found>, Counts) {
+  var synchronizer = Synchronizer(frame_size)
+  var frames = synchronizer.push_all(bits)
+  frames.append(synchronizer.finish())
+  (frames, synchronizer.counts)
+}
+
+fn numbers_found(bits: [Bool]) -> List<Int> { find(bits).0.map(found => Int(found.frame.count)) }
+
+test "finds every frame, from any bit and in either polarity" {
+  lead = each(0..17)
+  var bits = List.filled(lead, true) + numbered_stream(3)
+  if each(false, true) { invert(edit bits) }
+  (frames, counts) = find(bits)
+  expect frames.map(found => found.position) == [lead, lead + period, lead + 2 * period]
+  expect frames.map(found => found.follows_gap) == [true, false, false]
+  expect counts == Counts { frames: 3, alignments: 1 }
+}
+
+test "a slip costs only the frame that it's in, even next to the stream's end" {
+  bits = numbered_stream(6)
+  hit = each(0..6)
+  at = hit * period + 100
+  size = each(1, 3, 8, 200)
+  slipped = bits[..at] + bits[at + each(-min(size, 60), size)..]
+  expect numbers_found(slipped) == [0, 1, 2, 3, 4, 5].filter(n => n != hit)
+}
+
+test "an inversion costs only the frame that it's in, and keeps the alignment" {
+  var bits = numbered_stream(5)
+  invert(edit bits[2 * period + 100..])
+  (frames, counts) = find(bits)
+  expect numbers_found(bits) == [0, 1, 3, 4]
+  expect frames.map(found => found.follows_gap) == [true, false, true, false]
+  expect counts == Counts { frames: 4, damaged: 1, alignments: 1 }
+}
+
+test "a hunt needs an exact marker, but a good frame that's due needs none" {
+  var bits = numbered_stream(4)
+  errors = each(1, 3, 4, 16)
+  invert(edit bits[..errors])
+  invert(edit bits[2 * period..2 * period + errors])
+  expect numbers_found(bits) == [1, 2, 3]
+}
+
+test "a marker with up to three wrong bits still shows that the stream has inverted" {
+  var bits = numbered_stream(4)
+  errors = each(0..6)
+  invert(edit bits[2 * period + errors..])
+  expect numbers_found(bits).has(2) == (errors <= 3)
+}
+
+test "an alignment outlasts fewer bad frames than it has had good ones, and at most three" {
+  good = each(1..7)
+  bad = each(1..6)
+  var bits = numbered_stream(good + bad + 1)
+
+  // The fade takes the last frame's marker too, so only an alignment can find that frame.
+  bits[good * period..(good + bad) * period + 32].fill(false)
+  expect numbers_found(bits).has(good + bad) == (bad < min(good, 4))
+}
+
+test "markers in the data neither start an alignment nor hold a wrong one" {
+  bits = numbered_stream(12, recorder.marker.repeat(8)[..30])
+  expect find(bits).1 == Counts { frames: 12, alignments: 1 }
+  expect find(bits[8..]).1 == Counts { frames: 11, alignments: 1 }
+
+  // After this slip, the data has a marker wherever the old alignment expects one.
+  at = 4 * period + 100
+  expect numbers_found(bits[..at] + bits[at + 128..]) == [0, 1, 2, 3, 5, 6, 7, 8, 9, 10, 11]
+}
+
+// Four frames, with a decoy that starts in frame 2's data and ends in frame 3's. The decoy has an
+// exact marker, and passes the check as frame 99.
+fn stream_with_decoy() -> List<Bool> {
+  header = recorder.frame(1, 99, 0, [])[..8]
+  third = recorder.frame(1, 2, 0, concat(["x".repeat(18), recorder.marker, header]))
+  fourth_start = recorder.frame(1, 3, 0, "y".repeat(30))[..24]
+  decoy = recorder.with_check(concat([third[30..], recorder.marker, fourth_start]))
+  fourth = recorder.frame(1, 3, 0, concat(["y".repeat(16), decoy[38..], "y".repeat(12)]))
+  numbered_stream(2) + recorder.stream([third, fourth])
+}
+
+test "a healthy alignment ignores even a marker that has a good frame behind it" {
+  var bits = stream_with_decoy()
+  expect numbers_found(bits) == [0, 1, 2, 3]
+  expect numbers_found(bits[..bits.size - 8]) == [0, 1, 2]
+
+  // A hunt is fooled, which shows that the decoy works, but it still finds the real frame.
+  expect numbers_found(bits[2 * period + 8..]) == [99, 3]
+
+  // A wrong bit in the frame around the decoy doesn't start a hunt.
+  invert(edit bits[2 * period + 100..2 * period + 101])
+  expect numbers_found(bits) == [0, 1, 3]
+}
+
+test "a long stream isn't kept, whether or not it has frames" {
+  var synchronizer = Synchronizer(frame_size)
+  _ = synchronizer.push_all(each(numbered_stream(1000), to_bits("noise".repeat(9000))))
+  expect synchronizer.window.end() - synchronizer.window.start < 8 * 17_000
+}
