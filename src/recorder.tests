@@ -28,6 +28,41 @@ pub fn frame(channel: Int, count: Int, pointer: Int, data: [u8]) -> List<u8> {
   with_check(bytes)
 }
 
+pub fn packet(apid: Int, payload: [u8]) -> List<u8> {
+  var bytes = List<u8>()
+  bytes.put_be16(u16(apid))
+  bytes.put_be16(0xc000)
+  bytes.put_be16(u16(payload.size - 1))
+  bytes.extend(payload)
+  bytes
+}
+
+// Lays packets end to end in frames of `frame_size` bytes, and fills the last with a filler packet.
+pub fn frames_of(
+  packets: [List<u8>],
+  frame_size: Int,
+  channel: Int = 1,
+  first_count: Int = 0,
+) -> List<List<u8>> {
+  room = frame_size - 10
+  var data = List<u8>(), starts = List<Int>()
+  for bytes in packets {
+    starts.push(data.size)
+    data.extend(bytes)
+  }
+
+  if data.size % room != 0 {
+    starts.push(data.size)
+    data.extend(packet(0x7ff, List.filled(room - (data.size + 6) % room, u8(0))))
+  }
+
+  List.filled_by(data.size / room, i => {
+    from = i * room
+    pointer = starts.first_where(start => from <= start < from + room).map(start => start - from)
+    frame(channel, (first_count + i) % 0x1000000, pointer else no_start, data[from..from + room])
+  })
+}
+
 pub const marker: [u8] = [0x1a, 0xcf, 0xfc, 0x1d]
 
 // A stream is kept as one item for each bit, so that a test can easily damage it.
