@@ -1,0 +1,66 @@
+const alphabet = "abcdefghijklmnopqrstuvwxyz"
+
+fn label_of(id: u32, contents: [u8]) -> Label {
+  Label { id, size: u32(contents.size), checksum: crc.crc32(0, contents) }
+}
+
+fn Assembler.add_part(edit self, id: u32, contents: [u8], start: Size, end: Size) {
+  part = Segment { label: label_of(id, contents), offset: start, data: contents[start..end] }
+  expect @add(part) == :accepted
+}
+
+fn Assembler.collect_texts(edit self) -> List<Text> {
+  @collect().map(file => file.contents.utf8_lossy())
+}
+
+fn Assembler.wanted(self) -> List<(Int, Int)> {
+  @replays().flat_map(replay => replay.ranges.map(range => (Int(range.start), Int(range.end))))
+}
+
+type Offset = Int where 0 <= it <= 26
+
+test "after any segments, one replay finishes the file, which is handed over once" (
+  parts: List<(Offset, Offset)>,
+) {
+  var assembler = Assembler()
+  assembler.add_part(1, alphabet, 0, 0)
+  for (a, b) in parts { assembler.add_part(1, alphabet, min(a, b), max(a, b)) }
+  for (start, end) in assembler.wanted() {
+    expect assembler.collect().is_empty()
+    assembler.add_part(1, alphabet, start, end)
+  }
+
+  expect assembler.collect_texts() == [alphabet]
+
+  for (a, b) in parts { assembler.add_part(1, alphabet, min(a, b), max(a, b)) }
+  expect assembler.collect().is_empty()
+  expect assembler.replays().is_empty()
+}
+
+test "files that share an id are kept apart" {
+  var assembler = Assembler()
+  assembler.add_part(1, "abcd", 0, 2)
+  assembler.add_part(1, "wxyz", 2, 4)
+  expect assembler.wanted() == [(2, 4), (0, 2)]
+
+  assembler.add_part(1, "wxyz", 0, 2)
+  assembler.add_part(1, "abcd", 2, 4)
+  expect assembler.collect_texts() == ["wxyz", "abcd"]
+}
+
+test "a file that fails its checksum is withheld, and all of it is asked for" {
+  var assembler = Assembler()
+  assembler.add_part(1, "abcd", 0, 2)
+  expect assembler.add(Segment { label: label_of(1, "abcd"), offset: 2, data: "cX" }) == :corrupt
+  expect assembler.collect().is_empty()
+  expect assembler.wanted() == [(0, 4)]
+
+  assembler.add_part(1, "abcd", 0, 4)
+  expect assembler.collect_texts() == ["abcd"]
+}
+
+test "an empty file is finished by its one segment" {
+  var assembler = Assembler()
+  assembler.add_part(1, "", 0, 0)
+  expect assembler.collect_texts() == [""]
+}
