@@ -1,5 +1,6 @@
 // Plays the recorder in tests. It's written from README.md's layout, and shares no code or constant
-// with the server.
+// with the server, apart from the library's CRC-32.
+import crc
 
 // The pointers of a frame in which no packet starts, and of one that holds only filler.
 pub const no_start = 0x7ff
@@ -35,6 +36,28 @@ pub fn packet(apid: Int, payload: [u8]) -> List<u8> {
   bytes.put_be16(u16(payload.size - 1))
   bytes.extend(payload)
   bytes
+}
+
+// Packets of up to 50 bytes of a file each, which cover it from `start` up to `end`.
+pub fn file_packets(
+  id: Int,
+  contents: [u8],
+  start: Int,
+  end: Int,
+  apid: Int = 100,
+) -> List<List<u8>> {
+  var packets = List<List<u8>>()
+  for offset in start..end by 50 {
+    var payload = List<u8>()
+    payload.put_be32(u32(id))
+    payload.put_be32(u32(contents.size))
+    payload.put_be32(crc.crc32(0, contents))
+    payload.put_be32(u32(offset))
+    payload.extend(contents[offset..min(offset + 50, end)])
+    packets.push(packet(apid, payload))
+  }
+
+  packets
 }
 
 // Lays packets end to end in frames of `frame_size` bytes, and fills the last with a filler packet.

@@ -1,0 +1,78 @@
+// Joins the layers that turn one caller's bits into files: frames, packets and segments. It uses no
+// port, so its answers depend on nothing but what it's given.
+import ./files { Assembler, File, Replay }
+import ./frame { FrameSize }
+import ./packets { Apid, Extractor }
+import ./segment
+import ./sync { Found, Synchronizer }
+
+pub data Settings { frame_size: FrameSize, apid: Apid }
+
+pub data Counts {
+  segments: Int = 0,
+  malformed: Int = 0,  // packets that should have held a segment, and didn't
+  corrupt: Int = 0,    // files that failed their checksum
+}
+
+pub data Report {
+  files: List<File>,
+  replays: List<Replay>,
+  sync_counts: sync.Counts,
+  counts: Counts,
+}
+
+// Only the settings and the assembler last from one playback to the next.
+pub type Receiver {
+  settings: Settings,
+  assembler: Assembler,
+  synchronizer: Synchronizer,
+  extractor: Extractor = Extractor(),
+  counts: Counts = Counts {},
+}
+
+pub fn Receiver.new(settings: Settings) -> Receiver {
+  Receiver { settings, assembler: Assembler(), synchronizer: Synchronizer(settings.frame_size) }
+}
+
+// Takes the playback's next bytes. They go in one at a time, so that no layer can tell where one
+// read ended and the next began.
+pub fn Receiver.feed(edit self, bytes: [u8]) {
+  for byte in bytes { @push(byte) }
+}
+
+fn Receiver.push(edit self, byte: u8) {
+  for found in @synchronizer.push(byte) { @accept_frame(found) }
+}
+
+fn Receiver.accept_frame(edit self, found: Found) {
+  for packet in @extractor.extract(found.frame, found.follows_gap) {
+    payload = packets.payload_for(packet, @settings.apid) else continue
+    part = segment.parse(payload) else {
+      @counts.malformed += 1
+      continue
+    }
+
+    @counts.segments += 1
+    if @assembler.add(part) is :corrupt { @counts.corrupt += 1 }
+  }
+}
+
+// Hands over the newly finished files, and says what's missing so far.
+pub fn Receiver.report(edit self) -> Report {
+  Report {
+    files: @assembler.collect(),
+    replays: @assembler.replays(),
+    sync_counts: @synchronizer.counts,
+    counts: @counts,
+  }
+}
+
+// Ends the playback with a report. Later bytes are a new playback, which may finish the same files.
+pub fn Receiver.end_playback(edit self) -> Report {
+  for found in @synchronizer.finish() { @accept_frame(found) }
+  report = @report()
+  @synchronizer = Synchronizer(@settings.frame_size)
+  @extractor = Extractor()
+  @counts = Counts {}
+  report
+}

@@ -1,0 +1,133 @@
+// The noisy playbacks here come from fixed seeds. One damaged frame in 65,536 passes its CRC-16, so
+// exact answers can't be expected of every seed.
+import random { Rng }
+import ./recorder { file_packets, frames_of, invert, to_bits, to_bytes }
+
+const settings = Settings { frame_size: 64, apid: 100 }
+const frame_room = 54
+
+fn clean_playback(sent: [List<u8>]) -> List<u8> { to_bytes(recorder.stream(frames_of(sent, 64))) }
+
+type Fault = flip | drop_bits | add_bits | inversion | fade | lost_frame
+
+// Damages about one frame in six. Returns the playback, and whether each frame was damaged.
+fn noisy_playback(sent: [List<u8>], edit rng: Rng) -> (List<u8>, List<Bool>) {
+  var playback = copy to_bits(rng.bytes(100))[rng.below(800)..], is_damaged = List<Bool>()
+  var is_inverted = rng.chance(0.5)
+  for bytes in frames_of(sent, 64) {
+    var bits = recorder.stream([bytes])
+    if is_inverted { invert(edit bits) }
+    fault = if rng.below(6) == 0 { rng.choice(Fault.all) } else { none }
+    at = 32 + rng.below(400)
+    match fault {
+      some(:flip) => invert(edit bits[at..at + 1])
+      some(:drop_bits) => bits.remove_range(at, at + 1 + rng.below(9))
+      some(:add_bits) => bits = bits[..at] + List.filled(1 + rng.below(9), true) + bits[at..]
+      some(:inversion) => {
+        invert(edit bits[at..])
+        is_inverted = not is_inverted
+      }
+      some(:fade) => {
+        bits = copy to_bits(rng.bytes(500))[rng.below(4000)..]
+        is_inverted = rng.chance(0.5)
+      }
+      some(:lost_frame) => bits.clear()
+      none => {}
+    }
+
+    playback.append(bits)
+    is_damaged.push(fault is not none)
+  }
+
+  (to_bytes(playback), is_damaged)
+}
+
+// Random bytes, with a few markers among them.
+fn random_file(edit rng: Rng) -> List<u8> {
+  var contents = List<u8>()
+  for _ in 0..=rng.below(4) { contents.append(rng.bytes(rng.below(150)) + recorder.marker) }
+  contents
+}
+
+fn packets_of_all(originals: [List<u8>]) -> List<List<u8>> {
+  List
+    .filled_by(originals.size, id => file_packets(id, originals[id], 0, originals[id].size))
+    .flatten()
+}
+
+// The file and the offset of each byte whose packet touches a damaged frame. It leaves out a file
+// that lost all of its packets, since the receiver can't know of it.
+fn lost_bytes(sent: [List<u8>], is_damaged: [Bool]) -> List<(Int, Int)> {
+  var lost = List<(Int, Int)>(), seen = Set<Int>(), at = 0
+  for packet in sent {
+    (id, offset) = (Int(packet.load_be32(6)), Int(packet.load_be32(18)))
+    if is_damaged[at / frame_room..=(at + packet.size - 1) / frame_room].has(true) {
+      for i in 0..packet.size - 22 { lost.push((id, offset + i)) }
+    } else {
+      seen.add(id)
+    }
+
+    at += packet.size
+  }
+
+  lost.filter(((id, _)) => seen.has(id))
+}
+
+test "exactly the damaged packets are asked for, and their replay finishes the files" {
+  var rng = random.new(each(0..300))
+  originals = List.filled_by(6, _ => random_file(edit rng))
+  sent = packets_of_all(originals)
+  (playback, is_damaged) = noisy_playback(sent, edit rng)
+  var receiver = Receiver(settings)
+  receiver.feed(playback)
+  first = receiver.end_playback()
+
+  var asked = List<(Int, Int)>(), resent = List<List<u8>>()
+  for replay in first.replays {
+    id = Int(replay.label.id)
+    for range in replay.ranges {
+      for offset in range.start..range.end { asked.push((id, offset)) }
+      resent.append(file_packets(id, originals[id], range.start, range.end))
+    }
+  }
+
+  expect first.sync_counts.frames == is_damaged.count(is_hit => not is_hit)
+  expect asked == lost_bytes(sent, is_damaged)
+
+  receiver.feed(clean_playback(resent))
+  second = receiver.end_playback()
+  expect second.replays.is_empty()
+  expect second.files.map(file => file.label) == first.replays.map(replay => replay.label)
+  for file in first.files + second.files { expect file.contents == originals[file.label.id] }
+}
+
+test "the report is the same however the playback is divided" {
+  var rng = random.new(each(0..50))
+  (playback, _) =
+    noisy_playback(packets_of_all(List.filled_by(6, _ => random_file(edit rng))), edit rng)
+  var whole = Receiver(settings), divided = Receiver(settings)
+  whole.feed(playback)
+  for part in playback.chunks(each(1, 7, 68, 500)) { divided.feed(part) }
+  expect divided.end_playback() == whole.end_playback()
+}
+
+test "a packet isn't joined across the end of a playback" {
+  playback = clean_playback(file_packets(1, "x".repeat(50), 0, 50))
+  var receiver = Receiver(settings)
+  for one_frame in playback.chunks(68) {
+    receiver.feed(one_frame)
+    report = receiver.end_playback()
+    expect report.sync_counts.frames == 1 and report.counts == Counts {}
+  }
+}
+
+test "other applications' packets are skipped, and bad segments and files are counted" {
+  var altered = file_packets(3, "abc", 0, 3)
+  altered[0][22] = 'X'
+  sent = file_packets(1, "other", 0, 5, apid: 101) + [recorder.packet(100, "short")] + altered
+  var receiver = Receiver(settings)
+  receiver.feed(clean_playback(sent))
+  report = receiver.end_playback()
+  expect report.files.is_empty()
+  expect report.counts == Counts { segments: 1, malformed: 1, corrupt: 1 }
+}
