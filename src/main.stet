@@ -1,4 +1,4 @@
-// slipbits --listen HOST:PORT
+// slipbits --listen HOST:PORT [--frame-size BYTES] [--apid N]
 //
 // Recovers files from a recorder's raw playback, and says which byte ranges to play again.
 // README.md describes the protocol and the playback's layout.
@@ -7,21 +7,26 @@ import cli
 import net
 import tasks
 import server/listener
+import ./frame { FrameSize }
+import ./packets { Apid }
+import ./receiver { Settings }
 import ./talk
 
 data Options is cli.Cli {
-  listen: net.Address,  // where callers connect
+  listen: net.Address,           // where callers connect
+  frame_size: FrameSize = 1115,  // the bytes in a frame, without its marker
+  apid: Apid = 100,              // the application id of the packets that carry files
 }
 
 // The exit code is 2 for a bad option, and 1 for any other failure.
 fn main() {
-  Options { listen: address } = cli.read<Options>("slipbits")
+  Options { listen: address, frame_size, apid } = cli.read<Options>("slipbits")
   has_listened = listener.serve(
     address.host,
     address.port,
     talk.options,
     port => Console.line("listening on {address.line_with_port(port)}"),
-    connection => talk.handle_connection(edit connection),
+    connection => talk.handle_connection(edit connection, Settings { frame_size, apid }),
     talk.send_goodbye,
   )
   if not has_listened { tasks.quit(1) }

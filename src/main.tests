@@ -1,8 +1,14 @@
 // These tests run the real main on a simulated network and clock.
+import tasks
 import server/scenarios { checkpoint, send_sigterm, wait, write_bytes }
+import ./recorder
 
 fn with_server(scenario: fn()) {
-  scenarios.run(main, settings: ["--listen", "127.0.0.1:8090"], scenario)
+  scenarios.run(
+    main,
+    settings: ["--listen", "127.0.0.1:8090", "--frame-size", "82", "--apid", "9"],
+    scenario,
+  )
 }
 
 // Sends bytes on the named connection, which stays open, and returns what arrives within a second.
@@ -10,10 +16,82 @@ fn send(connection: Str, bytes: [u8]) -> Text {
   write_bytes(connection, bytes, 1s).bytes().utf8_lossy()
 }
 
+const digits: Text = "0123456789".repeat(20)
+const label = "7 200 4129a340"
+
+// Plays part of `digits` as file 7. Each 50 bytes of it fill one frame.
+fn played(start: Int, end: Int) -> List<Bool> {
+  recorder.stream(recorder.frames_of(recorder.file_packets(7, digits, start, end, apid: 9), 82))
+}
+
+// The whole file, but the stream loses three bits and inverts in its second frame.
+fn slipped_playback() -> List<u8> {
+  var bits = played(0, 200)
+  bits.remove_range(1000, 1003)
+  recorder.invert(edit bits[1000..])
+  recorder.to_bytes(bits)
+}
+
+const slipped_report: Text = "partial {label}\nreplay 7 50 100\n"
+  + "done frames=3 damaged=1 alignments=2 segments=3 malformed=0 corrupt=0\n"
+
+const empty_report = "done frames=0 damaged=0 alignments=0 segments=0 malformed=0 corrupt=0\n"
+
+fn data_command(playback: [u8]) -> List<u8> { concat(["data {playback.size}\n", playback]) }
+
+fn play(connection: Str, playback: [u8]) -> Text {
+  send(connection, concat([data_command(playback), "end\n"]))
+}
+
+test "a slip is answered with a range, and its replay with the file" with scenarios {
+  with_server(() => {
+    expect play("a", slipped_playback()) == slipped_report
+    expect play("a", recorder.to_bytes(played(50, 100)))
+      == "file {label}\n{digits}\n"
+        + "done frames=1 damaged=0 alignments=1 segments=1 malformed=0 corrupt=0\n"
+    expect send("a", "end\n") == empty_report
+  })
+}
+
+test "the reply is the same however the stream is divided among reads and commands" with scenarios {
+  size = each(1, 5, 86)
+  with_server(() => {
+    for part in data_command(slipped_playback()).chunks(size) { expect send("a", part) == "" }
+    expect send("a", "end\n") == slipped_report
+
+    for part in slipped_playback().chunks(size) { expect send("b", data_command(part)) == "" }
+    expect send("b", "end\n") == slipped_report
+  })
+}
+
+test "a report partway through a frame doesn't disturb the playback" with scenarios {
+  playback = recorder.to_bytes(played(0, 200))
+  with_server(() => {
+    expect send("a", data_command(playback[..100])) == ""
+    expect send("a", "report\n")
+      == "partial {label}\nreplay 7 50 200\n"
+        + "done frames=1 damaged=0 alignments=1 segments=1 malformed=0 corrupt=0\n"
+    expect play("a", playback[100..])
+      == "file {label}\n{digits}\n"
+        + "done frames=4 damaged=0 alignments=1 segments=4 malformed=0 corrupt=0\n"
+  })
+}
+
+test "callers who send halves of one file at once don't see each other's" with scenarios {
+  with_server(() => {
+    replies = simulate(only: [], () => tasks.map_index(2, i => {
+      play("caller-{i}", recorder.to_bytes(played(100 * i, 100 * i + 100)))
+    }))
+
+    expect replies[0].starts_with("partial {label}\nreplay 7 100 200\ndone frames=2 ")
+    expect replies[1].starts_with("partial {label}\nreplay 7 0 100\ndone frames=2 ")
+  })
+}
+
 test "playback isn't mistaken for commands, and only its end is answered" with scenarios {
   with_server(() => {
     expect send("a", "data 4\nend\ndata 0\n") == ""
-    expect send("a", "end\n") == "done bytes=4\n"
+    expect send("a", "end\n") == empty_report
   })
 }
 

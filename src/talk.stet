@@ -1,6 +1,8 @@
 // Handles one connection: it reads each command, and sends the replies. Connections share nothing.
 import net
 import server/listener
+import ./receiver { Receiver, Report, Settings }
+import ./segment { Label }
 
 const max_line_size = 256
 const max_read_size = 16 << 10
@@ -11,18 +13,19 @@ pub const options: listener.Options = listener.Options {
   files_per_connection: 0,
 }
 
-type Command = data(Size) | end
+type Command = data(Size) | report | end
 
 fn parse_command(line: [u8]) -> Command? {
   match (try line.utf8()).words().list() {
     ["data", size] => :data(try Size.of(try size.parse_digits(10)))
+    ["report"] => :report
     ["end"] => :end
     else => none
   }
 }
 
-pub fn handle_connection(edit connection: listener.Connection) {
-  var received = 0
+pub fn handle_connection(edit connection: listener.Connection, settings: Settings) {
+  var session = Receiver(settings)
   loop {
     connection.mark_idle()  // A shutdown doesn't wait for a connection that is between commands.
     line = connection.read_line(max_line_size)
@@ -30,22 +33,49 @@ pub fn handle_connection(edit connection: listener.Connection) {
     // A bad line closes the connection, since the caller may be speaking some other protocol.
     command = parse_command(line) else return connection.send("error bad command\n")
     match command {
-      :data(size) => {
-        receive_playback(edit connection, size)
-        received += size
-      }
-      :end => connection.send("done bytes={received}\n")
+      :data(size) => receive_playback(edit connection, edit session, size)
+      :report => send_report(edit connection, session.report())
+      :end => send_report(edit connection, session.end_playback())
     }
   }
 }
 
-fn receive_playback(edit connection: listener.Connection, size: Size) {
+fn receive_playback(edit connection: listener.Connection, edit session: Receiver, size: Size) {
   var left: Int = size
   while left > 0 {
     bytes = connection.read_some(min(left, max_read_size))
+    session.feed(bytes)
     left -= bytes.size
   }
 }
+
+fn send_report(edit connection: listener.Connection, report: Report) {
+  for file in report.files {
+    connection.send("file {label_text(file.label)}\n")
+    connection.send(file.contents)
+    connection.send("\n")
+  }
+
+  connection.send(summary(report))
+}
+
+// The lines of a report that come after its files.
+fn summary(report: Report) -> Text {
+  var text = ""
+  for replay in report.replays {
+    text.add("partial {label_text(replay.label)}\n")
+    for range in replay.ranges {
+      text.add("replay {replay.label.id} {range.start} {range.end}\n")
+    }
+  }
+
+  (found, used) = (report.sync_counts, report.counts)
+  text.add("done frames={found.frames} damaged={found.damaged} alignments={found.alignments} ")
+  text.add("segments={used.segments} malformed={used.malformed} corrupt={used.corrupt}\n")
+  text
+}
+
+fn label_text(label: Label) -> Text { "{label.id} {label.size} {label.checksum.hex(8)}" }
 
 // The listener calls this whenever a connection ends, unless handle_connection returned normally.
 pub fn send_goodbye(socket: net.Conn, reason: listener.EndReason) {
