@@ -77,6 +77,16 @@ test "a report partway through a frame doesn't disturb the playback" with scenar
   })
 }
 
+test "a wanted file is asked for even if none of it came" with scenarios {
+  with_server(() => {
+    expect send("a", "want {label}\nend\n") == "partial {label}\nreplay 7 0 200\n{empty_report}"
+    expect play("a", slipped_playback()) == slipped_report
+
+    // Wanting it again loses nothing.
+    expect send("a", "want {label}\nend\n") == "partial {label}\nreplay 7 50 100\n{empty_report}"
+  })
+}
+
 test "callers who send halves of one file at once don't see each other's" with scenarios {
   with_server(() => {
     replies = simulate(only: [], () => tasks.map_index(2, i => {
@@ -96,8 +106,17 @@ test "playback isn't mistaken for commands, and only its end is answered" with s
 }
 
 test "a bad line closes the connection" with scenarios {
-  line =
-    each("", "play", "data", "data -1", "data 99999999999999999999", "end now", "x".repeat(300))
+  line = each(
+    "",
+    "play",
+    "data",
+    "data -1",
+    "data 99999999999999999999",
+    "end now",
+    "want 1 4294967296 0",
+    "want 1 0 5",
+    "x".repeat(300),
+  )
   with_server(() => {
     reply = write_bytes("a", "{line}\nend\n", 1s)
     expect reply.bytes() == "error bad command\n"

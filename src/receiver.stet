@@ -3,7 +3,7 @@
 import ./files { Assembler, File, Replay }
 import ./frame { FrameSize }
 import ./packets { Apid, Extractor }
-import ./segment
+import ./segment { Label, Segment }
 import ./sync { Found, Synchronizer }
 
 pub data Settings { frame_size: FrameSize, apid: Apid }
@@ -55,6 +55,11 @@ fn Receiver.accept_frame(edit self, found: Found) {
     @counts.segments += 1
     if @assembler.add(part) is :corrupt { @counts.corrupt += 1 }
   }
+}
+
+// Makes a file known, so that it's asked for even if none of its packets arrive.
+pub fn Receiver.want(edit self, label: Label) {
+  _ = @assembler.add(Segment { label, offset: 0, data: [] })
 }
 
 // Hands over the newly finished files, and says what's missing so far.

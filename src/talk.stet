@@ -13,15 +13,24 @@ pub const options: listener.Options = listener.Options {
   files_per_connection: 0,
 }
 
-type Command = data(Size) | report | end
+type Command = data(Size) | want(Label) | report | end
 
 fn parse_command(line: [u8]) -> Command? {
   match (try line.utf8()).words().list() {
     ["data", size] => :data(try Size.of(try size.parse_digits(10)))
+    ["want", id, size, checksum] => :want(try parse_label(id, size, checksum))
     ["report"] => :report
     ["end"] => :end
     else => none
   }
+}
+
+fn parse_label(id: Str, size: Str, checksum: Str) -> Label? {
+  segment.checked_label(
+    try u32.of(try id.parse_digits(10)),
+    try u32.of(try size.parse_digits(10)),
+    try u32.of(try checksum.parse_digits(16)),
+  )
 }
 
 pub fn handle_connection(edit connection: listener.Connection, settings: Settings) {
@@ -34,6 +43,7 @@ pub fn handle_connection(edit connection: listener.Connection, settings: Setting
     command = parse_command(line) else return connection.send("error bad command\n")
     match command {
       :data(size) => receive_playback(edit connection, edit session, size)
+      :want(label) => session.want(label)
       :report => send_report(edit connection, session.report())
       :end => send_report(edit connection, session.end_playback())
     }
