@@ -3,6 +3,10 @@ import crc
 import ./missing { Missing, Range }
 import ./segment { Label, Segment }
 
+// Roughly what it takes, in bytes, to keep track of a file and of one piece of it.
+const file_overhead = 1024
+const piece_overhead = 128
+
 pub type File { pub readonly label: Label, pub readonly contents: List<u8> }
   claim crc.crc32(0, @contents) == @label.checksum
 
@@ -12,7 +16,7 @@ pub data Replay { label: Label, ranges: List<Range> }
 type Piece { offset: Size, bytes: List<u8> }
 
 // An unfinished file. Each of its bytes is either missing or in exactly one piece.
-type Partial { missing: Missing, pieces: List<Piece> = [] }
+type Partial { missing: Missing, pieces: List<Piece> = [], held: Int = 0 }
 
 fn Partial.new(size: Size) -> Partial { Partial { missing: Missing(size) } }
 
@@ -24,6 +28,8 @@ fn Partial.add(edit self, segment: Segment) {
       offset: range.start,
       bytes: data[range.start - offset..range.end - offset],
     })
+
+    @held += piece_overhead + range.end - range.start
   }
 }
 
@@ -44,20 +50,36 @@ type Progress = partial(Partial) | finished
 // `:corrupt` means that the whole file arrived and failed its checksum.
 pub type Outcome = accepted | corrupt
 
-pub type Assembler { progress: Map<Label, Progress> = Map(), uncollected: List<File> = [] }
+pub type Assembler {
+  progress: Map<Label, Progress> = Map(),
+  uncollected: List<File> = [],
+  held: Int = 0,  // the memory in pieces and in uncollected files
+  // The most memory that has been in use. A quota is compared with this and not with what's in use
+  // now, so that the verdict doesn't depend on where a read happened to end.
+  pub readonly peak_held: Int = 0,
+}
 
 pub fn Assembler.new() -> Assembler { Assembler {} }
 
 pub fn Assembler.add(edit self, segment: Segment) -> Outcome {
   label = segment.label
-  edit progress = @progress.get_or_insert_by(label, () => :partial(Partial(label.size)))
+  if not @progress.has(label) { @progress[label] = :partial(Partial(label.size)) }
+  overhead = file_overhead * @progress.size
+
+  edit progress = @progress[label]
   if edit progress is :partial(partial) {
+    @held -= partial.held
     partial.add(segment)
-    if not partial.missing.is_empty() { return :accepted }
+    @peak_held = max(@peak_held, overhead + @held + partial.held)
+    if not partial.missing.is_empty() {
+      @held += partial.held
+      return :accepted
+    }
 
     // Nothing shows which of a corrupt file's bytes are wrong, so all of them are missing again.
     file = replace(edit partial, Partial(label.size)).into_file(label) else return :corrupt
     progress = :finished
+    @held += file.contents.size
     @uncollected.push(file)
   }
 
@@ -65,7 +87,10 @@ pub fn Assembler.add(edit self, segment: Segment) -> Outcome {
 }
 
 // Hands over the files that have been finished since the last call.
-pub fn Assembler.collect(edit self) -> List<File> { replace(edit @uncollected, []) }
+pub fn Assembler.collect(edit self) -> List<File> {
+  @held -= @uncollected.sum(file => file.contents.size)
+  replace(edit @uncollected, [])
+}
 
 // Lists the unfinished files, in the order that they were first seen.
 pub fn Assembler.replays(self) -> List<Replay> {

@@ -35,6 +35,7 @@ test "after any segments, one replay finishes the file, which is handed over onc
   for (a, b) in parts { assembler.add_part(1, alphabet, min(a, b), max(a, b)) }
   expect assembler.collect().is_empty()
   expect assembler.replays().is_empty()
+  expect assembler.held == 0
 }
 
 test "files that share an id are kept apart" {
@@ -54,6 +55,7 @@ test "a file that fails its checksum is withheld, and all of it is asked for" {
   expect assembler.add(Segment { label: label_of(1, "abcd"), offset: 2, data: "cX" }) == :corrupt
   expect assembler.collect().is_empty()
   expect assembler.wanted() == [(0, 4)]
+  expect assembler.held == 0
 
   assembler.add_part(1, "abcd", 0, 4)
   expect assembler.collect_texts() == ["abcd"]
@@ -63,4 +65,15 @@ test "an empty file is finished by its one segment" {
   var assembler = Assembler()
   assembler.add_part(1, "", 0, 0)
   expect assembler.collect_texts() == [""]
+}
+
+test "memory is counted for what has arrived, and not for the size on a label" {
+  var assembler = Assembler()
+  label = Label { id: 1, size: 0xffff_ffff, checksum: 0 }
+  for _ in 0..3 {
+    _ = assembler.add(Segment { label, offset: 0xffff_fffd, data: "ab" })
+  }
+
+  expect assembler.peak_held == file_overhead + piece_overhead + 2
+  expect assembler.wanted() == [(0, 0xffff_fffd)]
 }

@@ -6,7 +6,9 @@ import ./recorder
 fn with_server(scenario: fn()) {
   scenarios.run(
     main,
-    settings: ["--listen", "127.0.0.1:8090", "--frame-size", "82", "--apid", "9"],
+    settings: [
+      "--listen", "127.0.0.1:8090", "--frame-size", "82", "--apid", "9", "--quota-mib", "1",
+    ],
     scenario,
   )
 }
@@ -84,6 +86,17 @@ test "a wanted file is asked for even if none of it came" with scenarios {
 
     // Wanting it again loses nothing.
     expect send("a", "want {label}\nend\n") == "partial {label}\nreplay 7 50 100\n{empty_report}"
+  })
+}
+
+test "a caller who goes over the quota is told so, and nobody else is affected" with scenarios {
+  with_server(() => {
+    expect send("b", data_command(slipped_playback())) == ""
+    expect send("a", List.filled_by(1024, id => "want {id} 1 0\n").join("")) == ""
+    reply = write_bytes("a", each(concat(["want {label}\n"]), data_command(slipped_playback())), 1s)
+    expect reply.bytes() == "error over quota\n"
+    expect reply.is_closed()
+    expect send("b", "end\n") == slipped_report
   })
 }
 

@@ -62,6 +62,9 @@ pub fn Receiver.want(edit self, label: Label) {
   _ = @assembler.add(Segment { label, offset: 0, data: [] })
 }
 
+// The most memory that this caller's files have taken, in bytes.
+pub fn Receiver.peak_held(self) -> Int { @assembler.peak_held }
+
 // Hands over the newly finished files, and says what's missing so far.
 pub fn Receiver.report(edit self) -> Report {
   Report {

@@ -1,5 +1,7 @@
 // Handles one connection: it reads each command, and sends the replies. Connections share nothing.
 import net
+import tasks
+import server/config
 import server/listener
 import ./receiver { Receiver, Report, Settings }
 import ./segment { Label }
@@ -7,11 +9,19 @@ import ./segment { Label }
 const max_line_size = 256
 const max_read_size = 16 << 10
 
-pub const options: listener.Options = listener.Options {
-  idle_timeout: 10m,  // A live playback goes quiet during a fade.
-  shutdown_timeout: 4s,
-  files_per_connection: 0,
+// `quota` is how many bytes of memory one caller's files may take.
+pub fn options(quota: Int) -> listener.Options {
+  listener.Options {
+    idle_timeout: 10m,  // A live playback goes quiet during a fade.
+    shutdown_timeout: 4s,
+    files_per_connection: 0,
+    memory_per_connection: 1 << 20,
+    // This is only a backstop. It leaves room to join a file's pieces, and to build a report.
+    limits: tasks.Limits { memory: 3 * quota + (16 << 20) },
+  }
 }
+
+type OverQuota {}
 
 type Command = data(Size) | want(Label) | report | end
 
@@ -33,7 +43,13 @@ fn parse_label(id: Str, size: Str, checksum: Str) -> Label? {
   )
 }
 
-pub fn handle_connection(edit connection: listener.Connection, settings: Settings) {
+pub fn handle_connection(edit connection: listener.Connection, settings: Settings, quota: Int) {
+  run_commands(edit connection, settings, quota) catch OverQuota(_) {
+    connection.send("error over quota\n")
+  }
+}
+
+fn run_commands(edit connection: listener.Connection, settings: Settings, quota: Int) {
   var session = Receiver(settings)
   loop {
     connection.mark_idle()  // A shutdown doesn't wait for a connection that is between commands.
@@ -42,21 +58,35 @@ pub fn handle_connection(edit connection: listener.Connection, settings: Setting
     // A bad line closes the connection, since the caller may be speaking some other protocol.
     command = parse_command(line) else return connection.send("error bad command\n")
     match command {
-      :data(size) => receive_playback(edit connection, edit session, size)
-      :want(label) => session.want(label)
+      :data(size) => receive_playback(edit connection, edit session, size, quota)
+      :want(label) => {
+        session.want(label)
+        check_memory(session, quota)
+      }
       :report => send_report(edit connection, session.report())
       :end => send_report(edit connection, session.end_playback())
     }
   }
 }
 
-fn receive_playback(edit connection: listener.Connection, edit session: Receiver, size: Size) {
+fn receive_playback(
+  edit connection: listener.Connection,
+  edit session: Receiver,
+  size: Size,
+  quota: Int,
+) {
   var left: Int = size
   while left > 0 {
     bytes = connection.read_some(min(left, max_read_size))
     session.feed(bytes)
+    check_memory(session, quota)
     left -= bytes.size
   }
+}
+
+fn check_memory(session: Receiver, quota: Int) {
+  if session.peak_held() > quota { fail OverQuota {} }
+  if not config.has_memory_for_growth() { fail listener.EndReason.full }
 }
 
 fn send_report(edit connection: listener.Connection, report: Report) {
