@@ -1,7 +1,6 @@
 // Handles one connection: it reads each command, and sends the replies. Connections share nothing.
 import net
 import tasks
-import server/config
 import server/listener
 import ./receiver { Receiver, Report, Settings }
 import ./segment { Label }
@@ -61,7 +60,7 @@ fn run_commands(edit connection: listener.Connection, settings: Settings, quota:
       :data(size) => receive_playback(edit connection, edit session, size, quota)
       :want(label) => {
         session.want(label)
-        check_memory(session, quota)
+        check_quota(session, quota)
       }
       :report => send_report(edit connection, session.report())
       :end => send_report(edit connection, session.end_playback())
@@ -79,14 +78,13 @@ fn receive_playback(
   while left > 0 {
     bytes = connection.read_some(min(left, max_read_size))
     session.feed(bytes)
-    check_memory(session, quota)
+    check_quota(session, quota)
     left -= bytes.size
   }
 }
 
-fn check_memory(session: Receiver, quota: Int) {
+fn check_quota(session: Receiver, quota: Int) {
   if session.peak_held() > quota { fail OverQuota {} }
-  if not config.has_memory_for_growth() { fail listener.EndReason.full }
 }
 
 fn send_report(edit connection: listener.Connection, report: Report) {

@@ -1,28 +1,100 @@
 #!/usr/bin/env python3
 """Checks the built server for what a simulation can't show: real sockets, size and load."""
+import concurrent.futures
+import contextlib
+import itertools
 import os
-import socket
+import pathlib
+import random
 import subprocess
+import sys
+import time
+
+sys.dont_write_bytecode = True
+sys.path.insert(0, str(pathlib.Path(__file__).resolve().parent.parent / "demo"))
+from orbiter import MARKER, Caller, file_packets, frames, transfer
 
 ADDRESS = ("127.0.0.1", int(os.environ["PORT"]))
+COMMAND = [os.environ["PROGRAM"], "--listen", "%s:%d" % ADDRESS]
+MIB = 1 << 20
+LARGEST_SEGMENT = 65520
 
 
-def check_empty_playback():
-    with socket.create_connection(ADDRESS, timeout=60) as connection:
-        connection.sendall(b"end\n")
-        assert connection.makefile("rb").readline().startswith(b"done ")
-
-
-def main():
-    command = [os.environ["PROGRAM"], "--listen", "%s:%d" % ADDRESS]
-    server = subprocess.Popen(command, stdout=subprocess.PIPE)
+@contextlib.contextmanager
+def running_server(**settings):
+    server = subprocess.Popen(COMMAND, stdout=subprocess.PIPE, env=os.environ | settings)
     try:
         assert server.stdout.readline().startswith(b"listening on")
-        check_empty_playback()
+        yield
         server.terminate()
         assert server.wait(10) == 0
     finally:
         server.kill()
+
+
+def clean_stream(contents):
+    return frames(file_packets(1, contents, [(0, len(contents))], LARGEST_SEGMENT))
+
+
+def check_noisy_transfer(seed):
+    originals = [random.Random(seed).randbytes(size) for size in (0, 1, 200_000)] + [MARKER * 9000]
+    assert transfer(ADDRESS, originals, seed, log=lambda _: None) == originals
+
+
+def check_many_callers():
+    with concurrent.futures.ThreadPoolExecutor(50) as pool:
+        list(pool.map(check_noisy_transfer, range(50)))
+
+
+def check_large_file():
+    contents = random.Random(1).randbytes(MIB + 1) * 200
+    caller = Caller(ADDRESS)
+    caller.send(clean_stream(contents))
+    assert caller.end()[:2] == ({1: contents}, {})
+
+
+def check_many_ranges():
+    contents = random.Random(2).randbytes(1_000_000)
+    caller = Caller(ADDRESS)
+    backward = [(at, at + 1) for at in reversed(range(0, len(contents), 2))]
+    caller.send(frames(file_packets(1, contents, backward)))
+    assert caller.end()[:2] == ({}, {1: [(at, at + 1) for at in range(1, len(contents), 2)]})
+    caller.send(clean_stream(contents))
+    assert caller.end()[:2] == ({1: contents}, {})
+
+
+def check_long_hunt():
+    caller = Caller(ADDRESS)
+    caller.send(itertools.repeat(random.Random(3).randbytes(MIB), 50))
+    caller.send([(MARKER + b"\x40") * MIB, bytes(MIB), b"\xff" * MIB])
+    caller.send(clean_stream(b"found"))
+    assert caller.end()[:2] == ({1: b"found"}, {})
+
+
+def check_full_server():
+    """A caller who would exhaust the process's memory is reset, and the others carry on."""
+    bystander = Caller(ADDRESS)
+    bystander.send(clean_stream(b"kept"))
+    with contextlib.suppress(ConnectionError):
+        Caller(ADDRESS).send(clean_stream(bytes(200 * MIB)))
+        raise AssertionError("the caller wasn't stopped")
+    assert bystander.end()[:2] == ({1: b"kept"}, {})
+
+
+def check_bad_options():
+    for option in ["--frame-size=10", "--frame-size=2049", "--apid=2047", "--quota-mib=0"]:
+        assert subprocess.run(COMMAND + [option], capture_output=True, timeout=10).returncode == 2
+
+
+def main():
+    check_bad_options()
+    with running_server():
+        for check in [check_many_callers, check_large_file, check_many_ranges, check_long_hunt]:
+            started = time.monotonic()
+            check()
+            print(f"{check.__name__}: {time.monotonic() - started:.1f} s")
+    with running_server(STET_MEMORY="100M"):
+        check_full_server()
 
 
 main()
