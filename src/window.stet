@@ -46,5 +46,13 @@ pub fn Window.bytes_at(self, position: Int, size: Size, polarity: Polarity) -> L
 
   offset = position - @start
   mask = polarity.mask
-  List.filled_by(size, i => u8((bits.peek_at(@bytes, offset + 8 * i) ^ mask) >> 56))
+
+  // Seven bytes of each peek are good, and the next peek overwrites the eighth.
+  var aligned = List.filled(size + 7, u8(0))
+  for at in 0..size by 7 {
+    aligned.store_be64(at, bits.peek_at(@bytes, offset + 8 * at) ^ mask)
+  }
+
+  aligned.truncate(size)
+  aligned
 }

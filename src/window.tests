@@ -1,3 +1,5 @@
+import ./recorder
+
 fn window_of(bytes: [u8]) -> Window {
   var window = Window()
   for byte in bytes { window.push(byte) }
@@ -10,6 +12,13 @@ test "reads across the edges of bytes, up to the last bit" {
   expect window.word_at(8) == 0x23456789
   expect window.bytes_at(1, 2, :upright) == [0x02, 0x46]
   expect window.bytes_at(20, 2, :inverted) == [0xa9, 0x87]
+}
+
+test "reads what a list of single bits holds" (bytes: List<u8>, position: u8, polarity: Polarity) {
+  stream = bytes + "x".repeat(32).bytes
+  var expected = copy recorder.to_bits(stream)[position..Int(position) + 8 * bytes.size]
+  if polarity is :inverted { recorder.invert(edit expected) }
+  expect window_of(stream).bytes_at(position, bytes.size, polarity) == recorder.to_bytes(expected)
 }
 
 test "dropping old bits moves no position" {

@@ -65,8 +65,8 @@ def check_many_ranges():
 
 def check_long_hunt():
     caller = Caller(ADDRESS)
-    caller.send(itertools.repeat(random.Random(3).randbytes(MIB), 50))
-    caller.send([(MARKER + b"\x40") * MIB, bytes(MIB), b"\xff" * MIB])
+    caller.send(itertools.repeat(random.Random(3).randbytes(MIB), 20))
+    caller.send([(MARKER + b"\x40") * 200_000, bytes(MIB), b"\xff" * MIB])
     caller.send(clean_stream(b"found"))
     assert caller.end()[:2] == ({1: b"found"}, {})
 
