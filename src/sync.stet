@@ -92,6 +92,26 @@ fn Synchronizer.catch_up(edit self) -> List<Found> {
 
 // Tries the next position.
 fn Synchronizer.step(edit self) -> Found? {
+  // Whatever the data holds, a healthy alignment yields no frame but the one that's due.
+  claim if old @state is :locked(before) and result is some(found) { found.position == before.due }
+
+  // It stays healthy, and in step, if the marker that's due is there. The one exception is a bad
+  // frame that uses up the last of its confidence.
+  claim if old @state is :locked(before) and (old self).marker_at(before.due) is some(polarity) {
+    is_good = (old self).frame_at(before.due, polarity) is not none
+    is_kept = @state is :locked(after) and after.due == before.due + 32 + 8 * @frame_size
+    (result is not none) == is_good and is_kept == (is_good or before.confidence > 1)
+  }
+
+  // A frame follows a gap unless it starts just where the last one ended.
+  claim if result is some(found) {
+    found.follows_gap == (old @last_frame_end != found.position)
+      and @last_frame_end is some(end)
+      and end == found.position + 32 + 8 * @frame_size
+  } else {
+    @last_frame_end == old @last_frame_end
+  }
+
   match @state {
     :locked(alignment) => @check_due(alignment)
     :coasting(alignment) if @hunt_from == alignment.due => @check_due(alignment)
@@ -150,6 +170,11 @@ fn Synchronizer.frame_at(self, position: Int, polarity: Polarity) -> Frame? {
 
 // The polarity of the marker at `position`, if bits that are nearly a marker have arrived there.
 fn Synchronizer.marker_at(self, position: Int) -> Polarity? {
+  claim if @window.start <= position <= @window.end() - 32 {
+    word = @window.word_at(position)
+    (word != 0x1acf_fc1d or result == :upright) and (word != 0xe530_03e2 or result == :inverted)
+  }
+
   if position + marker_bits > @window.end() { return none }
   marker_polarity(@window.word_at(position), max_marker_errors)
 }
