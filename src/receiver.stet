@@ -37,7 +37,33 @@ pub fn Receiver.new(settings: Settings) -> Receiver {
 // Takes the playback's next bytes. They go in one at a time, so that no layer can tell where one
 // read ended and the next began.
 pub fn Receiver.feed(edit self, bytes: [u8]) {
-  for byte in bytes { @push(byte) }
+  claim identical(after_bytes(old self, bytes), some(self))
+
+  for at, byte in bytes {
+    invariant identical(after_bytes(old self, bytes[..at]), some(self))
+
+    @push(byte)
+  }
+}
+
+// `push`, in a form that a claim can call.
+fn after_byte(receiver: Receiver, byte: u8) -> Receiver? {
+  var next = receiver
+  next.push(byte)
+  next
+}
+
+// What a receiver becomes when it's given these bytes.
+pub spec fn after_bytes(receiver: Receiver, bytes: [u8]) -> Receiver? {
+  last = bytes.last() else return receiver
+  after_byte(try after_bytes(receiver, bytes[..bytes.size - 1]), last)
+}
+
+// Two reads leave a receiver just as one read of the same bytes does.
+pub proof fn division_is_ignored(receiver: Receiver, first: [u8], second: [u8]) {
+  claim if after_bytes(receiver, first) is some(between) {
+    identical(after_bytes(between, second), after_bytes(receiver, first + second))
+  }
 }
 
 fn Receiver.push(edit self, byte: u8) {

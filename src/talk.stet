@@ -74,9 +74,25 @@ fn receive_playback(
   size: Size,
   quota: Int,
 ) {
+  // Exactly `size` bytes are read, and their effect doesn't depend on how they were divided.
+  spec start = (old connection.consumed).size
+  claim if succeeds {
+    connection.consumed.size == start + size
+      and identical(receiver.after_bytes(old session, connection.consumed[start..]), some(session))
+  }
+
   var left: Int = size
   while left > 0 {
+    invariant 0 <= left <= size and connection.consumed.size == start + size - left
+    invariant identical(
+      receiver.after_bytes(old session, connection.consumed[start..]),
+      some(session),
+    )
+
+    spec earlier = connection.consumed[start..]
     bytes = connection.read_some(min(left, max_read_size))
+    prove connection.consumed[start..] == earlier + bytes
+    proof receiver.division_is_ignored(old session, earlier, bytes)
     session.feed(bytes)
     check_quota(session, quota)
     left -= bytes.size
