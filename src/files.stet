@@ -22,6 +22,11 @@ fn Partial.new(size: Size) -> Partial { Partial { missing: Missing(size) } }
 
 // Keeps the segment's bytes that haven't arrived before.
 fn Partial.add(edit self, segment: Segment) {
+  claim every at: Int {
+    has_arrived = segment.offset <= at < segment.offset + segment.data.size
+    @missing.has(at) == ((old @missing).has(at) and not has_arrived)
+  }
+
   Segment { offset, data, .. } = segment
   for range in @missing.fill(Range { start: offset, end: offset + data.size }) {
     @pieces.push(Piece {
