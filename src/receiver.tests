@@ -131,3 +131,23 @@ test "other applications' packets are skipped, and bad segments and files are co
   expect report.files.is_empty()
   expect report.counts == Counts { segments: 1, malformed: 1, corrupt: 1 }
 }
+
+type Nonsense { pointer: u8, is_continued: Bool, payloads: List<List<u8>>, noise: List<Bool> }
+
+test "nonsense in and between frames doesn't stop a later file from arriving" (
+  items: List<Nonsense>,
+) {
+  var bits = List<Bool>()
+  for count, item in items {
+    var data = item.payloads.flat_map(payload => recorder.packet(100, payload + [0]))
+    data.grow_to(frame_room, 0)
+    pointer = if item.is_continued { recorder.no_start } else { Int(item.pointer) }
+    bits.append(recorder.stream([recorder.frame(1, count, pointer, data[..frame_room])]))
+    bits.extend(item.noise)
+  }
+
+  bits.append(to_bits(clean_playback(file_packets(1, "x".repeat(300), 0, 300))))
+  var receiver = Receiver(settings)
+  receiver.feed(to_bytes(bits))
+  expect receiver.end_playback().files.any(file => file.contents == "x".repeat(300).bytes)
+}
