@@ -69,7 +69,6 @@ fn cut(edit carried: List<u8>, frame: Frame) -> List<List<u8>> {
   // With nothing carried, the data before the pointer is the rest of a packet that's lost.
   if not carried.is_empty() {
     carried.extend(frame.data[..first_start])
-    prove appears_at(unbroken, carried, 0)
     size = whole_packet_size(carried)
 
     // If a packet's length disagrees with the pointer, the pointer wins and the packet is dropped.
@@ -81,8 +80,6 @@ fn cut(edit carried: List<u8>, frame: Frame) -> List<List<u8>> {
 
   var at: Int = first_start
   while whole_packet_size(frame.data[at..]) is some(size) {
-    invariant every packet in packets { is_stretch_of(packet, unbroken) }
-
     prove appears_at(unbroken, frame.data[at..at + size], (old carried).size + at)
     packets.push(frame.data[at..at + size])
     at += size

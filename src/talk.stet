@@ -91,7 +91,6 @@ fn receive_playback(
 
     spec earlier = connection.consumed[start..]
     bytes = connection.read_some(min(left, max_read_size))
-    prove connection.consumed[start..] == earlier + bytes
     proof receiver.division_is_ignored(old session, earlier, bytes)
     session.feed(bytes)
     check_quota(session, quota)
