@@ -12,3 +12,18 @@
 4. A file that I'm given is whole, and matches the recorder's checksum.
 5. I'm asked to replay every byte that's missing, and none that the server has.
 6. A slip, an inversion or a fade costs me the frames that it touched, and not the ones after it.
+
+## Other rules
+- Rule 1 wins over rule 6. If a slip leaves a marker in the data just where one is due, the old alignment holds for up to three more frames. Should the playback end or slip back in that time, those frames are lost and their bytes are asked for.
+- Any gap between good frames drops the unfinished packet of every channel, since nobody knows whose frame was lost.
+- A packet whose length disagrees with the next pointer is dropped. A frame whose pointer is outside its data is bad.
+- The spacecraft's id is ignored, and so are other applications' packets.
+- A file is identified by its id, size and CRC together. Its segments may repeat, overlap and come in any order, and the first copy of a byte is kept.
+- About one damaged frame in 65,536 passes its CRC-16. If that spoils a file, the file is withheld and all of it is asked for. If it spoils a segment's label, a file that doesn't exist is listed as partial.
+- A file is handed over once on a connection. Its later segments are ignored.
+- A file that lost all of its packets is listed only if the caller named it with `want`. Wanting an empty file finishes it.
+- Finished files are reported in the order that they were finished, and partial ones in the order that they were first seen.
+- Closing the connection isn't an `end`, and gets no report.
+- A caller may be silent for ten minutes, and a command's line may have 256 bytes.
+- The quota counts the bytes held, plus 128 for each piece of an unfinished file, and 1,024 for each file that the connection has seen.
+- If the whole process runs short of memory, the connection that needs more is reset with no message.
