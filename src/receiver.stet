@@ -1,7 +1,7 @@
 // Joins the layers that turn one caller's bits into files: frames, packets and segments. It uses no
 // port, so its answers depend on nothing but what it's given.
 import ./files { Assembler, File, Replay }
-import ./frame { FrameSize }
+import ./frame { Frame, FrameSize }
 import ./packets { Apid, Extractor }
 import ./segment { Label, Segment }
 import ./sync { Found, Synchronizer }
@@ -67,7 +67,19 @@ pub proof fn division_is_ignored(receiver: Receiver, first: [u8], second: [u8]) 
 }
 
 fn Receiver.push(edit self, byte: u8) {
+  claim last Synchronizer.push returned frames and Extractor.extract.calls.size == frames.size
+  claim before Extractor.extract(_, frame, follows_gap) {
+    last Synchronizer.push returned frames and is_next_of(frames, frame, follows_gap)
+  }
+
   for found in @synchronizer.push(byte) { @accept_frame(found) }
+}
+
+// The extractor is given the frames that were found in order, and is told of each gap among them.
+spec fn is_next_of(frames: [Found], frame: Frame, follows_gap: Bool) -> Bool {
+  frames.get(Extractor.extract.calls.size) is some(found)
+    and found.frame == frame
+    and found.follows_gap == follows_gap
 }
 
 fn Receiver.accept_frame(edit self, found: Found) {
@@ -103,6 +115,11 @@ pub fn Receiver.report(edit self) -> Report {
 
 // Ends the playback with a report. Later bytes are a new playback, which may finish the same files.
 pub fn Receiver.end_playback(edit self) -> Report {
+  claim last Synchronizer.finish returned frames and Extractor.extract.calls.size == frames.size
+  claim before Extractor.extract(_, frame, follows_gap) {
+    last Synchronizer.finish returned frames and is_next_of(frames, frame, follows_gap)
+  }
+
   for found in @synchronizer.finish() { @accept_frame(found) }
   report = @report()
   @synchronizer = Synchronizer(@settings.frame_size)

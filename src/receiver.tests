@@ -151,3 +151,18 @@ test "nonsense in and between frames doesn't stop a later file from arriving" (
   receiver.feed(to_bytes(bits))
   expect receiver.end_playback().files.any(file => file.contents == "x".repeat(300).bytes)
 }
+
+// Both files have the same size, so the end of one's packet would fit the start of the other's.
+test "fragments aren't joined across a gap in the stream, even if the counts follow on" {
+  first = frames_of(file_packets(1, "a".repeat(50), 0, 50), 64)
+  second = frames_of(file_packets(2, "b".repeat(50), 0, 50), 64)
+  var damaged = recorder.stream([first[1]])
+  invert(edit damaged[100..101])
+  gap = each([true], List.filled(3000, false), damaged, damaged[..100])
+
+  var receiver = Receiver(settings)
+  receiver.feed(to_bytes(recorder.stream([first[0]]) + gap + recorder.stream([second[1]])))
+  report = receiver.end_playback()
+  expect report.sync_counts.frames == 2
+  expect report.counts == Counts {} and report.replays.is_empty()
+}

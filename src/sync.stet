@@ -56,6 +56,8 @@ pub fn Synchronizer.new(frame_size: FrameSize) -> Synchronizer { Synchronizer { 
 
 // Takes the stream's next byte, and returns the frames that it lets us find.
 pub fn Synchronizer.push(edit self, byte: u8) -> List<Found> {
+  claim are_gaps_marked(old self, result, self)
+
   @window.push(byte)
   if @can_step() { @catch_up() } else { [] }
 }
@@ -63,11 +65,33 @@ pub fn Synchronizer.push(edit self, byte: u8) -> List<Found> {
 // Ends the stream, and returns its last frames. A slip may have brought one in early, and no more
 // bits will come to show that the one that's due is missing.
 pub fn Synchronizer.finish(edit self) -> List<Found> {
+  claim are_gaps_marked(old self, result, self)
+
   if @state is :locked(alignment) and @marker_at(alignment.due) is none {
     @state = :coasting(alignment)
   }
 
   @catch_up()
+}
+
+// Each of `frames` follows a gap unless it starts just where the frame before it ended, even if an
+// earlier call found that one.
+spec fn are_gaps_marked(before: Synchronizer, frames: [Found], after: Synchronizer) -> Bool {
+  period = 32 + 8 * before.frame_size
+  after.frame_size == before.frame_size
+    and every i, found in frames {
+      found.follows_gap
+        == if i == 0 {
+          before.last_frame_end != found.position
+        } else {
+          frames[i - 1].position + period != found.position
+        }
+    }
+    and if frames.last() is some(last) {
+      after.last_frame_end is some(end) and end == last.position + period
+    } else {
+      after.last_frame_end == before.last_frame_end
+    }
 }
 
 // The number of bits from one marker to the next.
@@ -81,8 +105,12 @@ fn Synchronizer.next_position(self) -> Int {
 fn Synchronizer.can_step(self) -> Bool { @next_position() + @period() <= @window.end() }
 
 fn Synchronizer.catch_up(edit self) -> List<Found> {
+  claim are_gaps_marked(old self, result, self)
+
   var frames = List<Found>()
   while @can_step() {
+    invariant are_gaps_marked(old self, frames, self)
+
     if @step() is some(found) { frames.push(found) }
   }
 
