@@ -24,6 +24,10 @@ pub fn Extractor.extract(edit self, frame: Frame, follows_gap: Bool) -> List<Lis
     and unbroken.ends_with(kept.bytes)
     and kept.next_count == (frame.count + 1) % (1 << 24)
 
+  // No whole packet is held back, and each starts where the pointer or the one before it says.
+  claim @fragments.get(frame.channel) is some(kept)
+    and is_right_cut((old self).continued_by(frame, follows_gap), frame, result, kept.bytes)
+
   // Another channel's fragment is left alone, unless there was a gap, which no fragment outlasts.
   claim every other: Channel {
     if other != frame.channel {
@@ -56,12 +60,45 @@ spec fn is_stretch_of(part: [u8], whole: [u8]) -> Bool {
   any at in 0..=whole.size { appears_at(whole, part, at) }
 }
 
+// Whether `packets` are just those that end in `frame`, and `kept` is the start of the next.
+// `earlier` is the fragment that the frame continues. Only one answer fits, since a packet gives
+// its own size.
+spec fn is_right_cut(earlier: [u8], frame: Frame, packets: [List<u8>], kept: [u8]) -> Bool {
+  // The data before the pointer is of use only as the exact rest of a packet.
+  joined = if earlier.is_empty() {
+    []
+  } else {
+    earlier + frame.data[..frame.pointer else frame.data.size]
+  }
+
+  ended = if is_packet(joined) { joined } else { [] }
+
+  packets.all(packet => is_packet(packet))
+    and is_unfinished(kept)
+    and if frame.pointer is some(start) {
+      end_to_end(packets) + kept == ended + frame.data[start..]
+    } else {
+      end_to_end(packets) == ended and kept == if is_unfinished(joined) { joined } else { [] }
+    }
+}
+
+spec fn end_to_end(packets: [List<u8>]) -> [u8] { packets.flat_map(packet => packet) }
+
+spec fn is_packet(bytes: [u8]) -> Bool {
+  bytes.size >= 6 and bytes.size == 7 + 256 * bytes[4] + bytes[5]
+}
+
+spec fn is_unfinished(bytes: [u8]) -> Bool {
+  bytes.size < 6 or bytes.size < 7 + 256 * bytes[4] + bytes[5]
+}
+
 // Returns the packets that end in `frame`. `carried` is the start of the packet that's unfinished
 // before the frame, and then of the one that's unfinished after it.
 fn cut(edit carried: List<u8>, frame: Frame) -> List<List<u8>> {
   spec unbroken = old carried + frame.data
   claim every packet in result { is_stretch_of(packet, unbroken) }
   claim unbroken.ends_with(carried)
+  claim is_right_cut(old carried, frame, result, carried)
 
   var packets = List<List<u8>>()
   first_start = frame.pointer else frame.data.size
@@ -78,8 +115,12 @@ fn cut(edit carried: List<u8>, frame: Frame) -> List<List<u8>> {
 
   if frame.pointer is none { return packets }
 
+  spec ended = end_to_end(packets)
   var at: Int = first_start
   while whole_packet_size(frame.data[at..]) is some(size) {
+    invariant end_to_end(packets) == ended + frame.data[first_start..at]
+    invariant packets.all(packet => is_packet(packet))
+
     prove appears_at(unbroken, frame.data[at..at + size], (old carried).size + at)
     packets.push(frame.data[at..at + size])
     at += size
@@ -91,6 +132,12 @@ fn cut(edit carried: List<u8>, frame: Frame) -> List<List<u8>> {
 
 // The size of the packet that `bytes` starts with, or none if some of it has yet to come.
 fn whole_packet_size(bytes: [u8]) -> Size? {
+  claim if result is some(size) {
+    size <= bytes.size and is_packet(bytes[..size])
+  } else {
+    is_unfinished(bytes)
+  }
+
   size = header_size + Int(try bytes.be16(4)) + 1
   if size <= bytes.size { size } else { none }
 }
@@ -98,6 +145,8 @@ fn whole_packet_size(bytes: [u8]) -> Size? {
 // What follows the packet's header, or none if the packet is for another application.
 pub fn payload_for(packet: [u8], apid: Apid) -> [u8]? {
   require packet.size >= header_size
+  claim (result is not none) == (256 * (packet[0] % 8) + packet[1] == apid)
+  claim if result is some(payload) { payload == packet[6..] }
 
   if (packet.load_be16(0) & 0x7ff) == apid { packet[header_size..] } else { none }
 }
