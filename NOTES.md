@@ -15,6 +15,7 @@
 
 ## Other rules
 - Rule 1 wins over rule 6. If a slip leaves a marker in the data just where one is due, the old alignment holds for up to three more frames. Should the playback end or slip back in that time, those frames are lost and their bytes are asked for.
+- A playback that ends before the marker that's due, or partway through it, leaves the alignment healthy. A last hunt needs more than three wrong bits there, in either polarity.
 - Any gap between good frames drops the unfinished packet of every channel, since nobody knows whose frame was lost.
 - A packet whose length disagrees with the next pointer is dropped. A frame whose pointer is outside its data is bad.
 - The spacecraft's id is ignored, and so are other applications' packets.

@@ -63,11 +63,12 @@ pub fn Synchronizer.push(edit self, byte: u8) -> List<Found> {
 }
 
 // Ends the stream, and returns its last frames. A slip may have brought one in early, and no more
-// bits will come to show that the one that's due is missing.
+// bits will come to show that the one that's due is missing. But an alignment stays healthy if the
+// stream just stops before its next marker, or a hunt could take data for a frame.
 pub fn Synchronizer.finish(edit self) -> List<Found> {
   claim are_gaps_marked(old self, result, self)
 
-  if @state is :locked(alignment) and @marker_at(alignment.due) is none {
+  if @state is :locked(alignment) and @lacks_marker_at(alignment.due) {
     @state = :coasting(alignment)
   }
 
@@ -196,15 +197,21 @@ fn Synchronizer.frame_at(self, position: Int, polarity: Polarity) -> Frame? {
   frame.parse(@window.bytes_at(position + marker_bits, @frame_size, polarity))
 }
 
-// The polarity of the marker at `position`, if bits that are nearly a marker have arrived there.
+// The polarity of the marker at `position`, if the bits there are nearly a marker.
 fn Synchronizer.marker_at(self, position: Int) -> Polarity? {
   claim if @window.start <= position <= @window.end() - 32 {
     word = @window.word_at(position)
     (word != 0x1acf_fc1d or result == :upright) and (word != 0xe530_03e2 or result == :inverted)
   }
 
-  if position + marker_bits > @window.end() { return none }
   marker_polarity(@window.word_at(position), max_marker_errors)
+}
+
+// Whether the bits that have arrived at `position` are enough to show that no marker is there.
+fn Synchronizer.lacks_marker_at(self, position: Int) -> Bool {
+  count = min(@window.end() - position, marker_bits)
+  errors = (@window.bits_at(position, count) ^ (u64(marker) >> (marker_bits - count))).count_ones()
+  min(errors, count - errors) > max_marker_errors
 }
 
 fn marker_polarity(word: u32, max_errors: Int) -> Polarity? {

@@ -109,6 +109,25 @@ test "a healthy alignment ignores even a marker that has a good frame behind it"
   expect numbers_found(bits) == [0, 1, 3]
 }
 
+test "a playback that ends before the marker that's due doesn't start a hunt" {
+  var bits = stream_with_decoy()
+  invert(edit bits[bits.size - 1..])  // This spoils the last frame, and not the decoy.
+
+  // It may end partway through the next marker, or in the bits that fill its last byte.
+  tail = each(to_bits(recorder.marker)[..each(0..32)], List.filled(7, each(false, true)))
+  bits = List.filled((-tail.size).floor_mod(8), true) + bits + tail
+  if each(false, true) { invert(edit bits) }
+  (frames, counts) = find(bits)
+  expect frames.map(found => found.frame.count) == [0, 1, 2]
+  expect counts == Counts { frames: 3, damaged: 1, alignments: 1 }
+}
+
+test "the last frame is found however little is left of the one before it" {
+  bits = numbered_stream(5)
+  expect numbers_found(bits[..3 * period + each(0..period - 8)] + bits[4 * period..])
+    == [0, 1, 2, 4]
+}
+
 test "a long stream isn't kept, whether or not it has frames" {
   var synchronizer = Synchronizer(frame_size)
   _ = synchronizer.push_all(each(numbered_stream(1000), to_bits("noise".repeat(9000))))

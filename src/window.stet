@@ -40,6 +40,13 @@ pub fn Window.word_at(self, position: Int) -> u32 {
   u32(bits.peek_at(@bytes, position - @start) >> 32)
 }
 
+// The `count` bits at `position`.
+pub fn Window.bits_at(self, position: Int, count: Int) -> u64 {
+  require 0 <= count <= 32, @start <= position <= @end() - count
+
+  (bits.peek_at(@bytes, position - @start) >> 32) >> (32 - count)
+}
+
 // The `size` bytes at `position`, as they were recorded.
 pub fn Window.bytes_at(self, position: Int, size: Size, polarity: Polarity) -> List<u8> {
   require @start <= position <= @end() - 8 * size

@@ -10,6 +10,7 @@ test "reads across the edges of bytes, up to the last bit" {
   window = window_of([0x01, 0x23, 0x45, 0x67, 0x89])
   expect window.word_at(4) == 0x12345678
   expect window.word_at(8) == 0x23456789
+  expect window.bits_at(28, 12) == 0x789 and window.bits_at(40, 0) == 0
   expect window.bytes_at(1, 2, :upright) == [0x02, 0x46]
   expect window.bytes_at(20, 2, :inverted) == [0xa9, 0x87]
 }
