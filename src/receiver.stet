@@ -29,6 +29,7 @@ pub type Receiver {
   extractor: Extractor = Extractor(),
   counts: Counts = Counts {},
 }
+  claim @synchronizer.is_caught_up()
 
 pub fn Receiver.new(settings: Settings) -> Receiver {
   Receiver { settings, assembler: Assembler(), synchronizer: Synchronizer(settings.frame_size) }

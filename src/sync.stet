@@ -1,5 +1,7 @@
 // Finds frames in a stream of bits that may slip or invert. Each frame comes after a marker, and a
 // frame's position is that of its marker's first bit.
+part sync_rules
+
 import ./frame { Frame, FrameSize }
 import ./window { Polarity, Window }
 
@@ -52,10 +54,17 @@ pub type Synchronizer {
   pub readonly counts: Counts = Counts {},
 }
 
-pub fn Synchronizer.new(frame_size: FrameSize) -> Synchronizer { Synchronizer { frame_size } }
+pub fn Synchronizer.new(frame_size: FrameSize) -> Synchronizer {
+  claim result.is_caught_up()
+
+  Synchronizer { frame_size }
+}
 
 // Takes the stream's next byte, and returns the frames that it lets us find.
 pub fn Synchronizer.push(edit self, byte: u8) -> List<Found> {
+  proved require @is_caught_up()
+  claim @is_caught_up() and @window.stream == old @window.stream + [byte]
+  claim if old @state is :locked(healthy) { is_alignment_honored(healthy, result, self) }
   claim are_gaps_marked(old self, result, self)
 
   @window.push(byte)
@@ -66,6 +75,12 @@ pub fn Synchronizer.push(edit self, byte: u8) -> List<Found> {
 // bits will come to show that the one that's due is missing. But an alignment stays healthy if the
 // stream just stops before its next marker, or a hunt could take data for a frame.
 pub fn Synchronizer.finish(edit self) -> List<Found> {
+  proved require @is_caught_up()
+  claim @is_caught_up()
+  claim if old @state is :locked(healthy) and (old self).may_have_marker(healthy.due) {
+    result.is_empty() and @state == old @state
+  }
+
   claim are_gaps_marked(old self, result, self)
 
   if @state is :locked(alignment) and @lacks_marker_at(alignment.due) {
@@ -73,26 +88,6 @@ pub fn Synchronizer.finish(edit self) -> List<Found> {
   }
 
   @catch_up()
-}
-
-// Each of `frames` follows a gap unless it starts just where the frame before it ended, even if an
-// earlier call found that one.
-spec fn are_gaps_marked(before: Synchronizer, frames: [Found], after: Synchronizer) -> Bool {
-  period = 32 + 8 * before.frame_size
-  after.frame_size == before.frame_size
-    and every i, found in frames {
-      found.follows_gap
-        == if i == 0 {
-          before.last_frame_end != found.position
-        } else {
-          frames[i - 1].position + period != found.position
-        }
-    }
-    and if frames.last() is some(last) {
-      after.last_frame_end is some(end) and end == last.position + period
-    } else {
-      after.last_frame_end == before.last_frame_end
-    }
 }
 
 // The number of bits from one marker to the next.
@@ -106,11 +101,20 @@ fn Synchronizer.next_position(self) -> Int {
 fn Synchronizer.can_step(self) -> Bool { @next_position() + @period() <= @window.end() }
 
 fn Synchronizer.catch_up(edit self) -> List<Found> {
+  claim @is_caught_up() and @window.stream == old @window.stream
+  claim if old @state is :locked(healthy) and @window.end() < healthy.due + 2 * @period() {
+    is_alignment_honored(healthy, result, self)
+  }
+
   claim are_gaps_marked(old self, result, self)
 
   var frames = List<Found>()
   while @can_step() {
     invariant are_gaps_marked(old self, frames, self)
+    invariant @window.stream == old @window.stream
+    invariant if old @state is :locked(healthy) and @window.end() < healthy.due + 2 * @period() {
+      (frames.is_empty() and @state == old @state) or is_alignment_honored(healthy, frames, self)
+    }
 
     if @step() is some(found) { frames.push(found) }
   }
@@ -194,11 +198,14 @@ fn Synchronizer.lock_on(
 }
 
 fn Synchronizer.frame_at(self, position: Int, polarity: Polarity) -> Frame? {
+  claim result == @frame_in_stream(position, polarity)
+
   frame.parse(@window.bytes_at(position + marker_bits, @frame_size, polarity))
 }
 
 // The polarity of the marker at `position`, if the bits there are nearly a marker.
 fn Synchronizer.marker_at(self, position: Int) -> Polarity? {
+  claim result == @marker_in_stream(position)
   claim if @window.start <= position <= @window.end() - 32 {
     word = @window.word_at(position)
     (word != 0x1acf_fc1d or result == :upright) and (word != 0xe530_03e2 or result == :inverted)
@@ -209,6 +216,8 @@ fn Synchronizer.marker_at(self, position: Int) -> Polarity? {
 
 // Whether the bits that have arrived at `position` are enough to show that no marker is there.
 fn Synchronizer.lacks_marker_at(self, position: Int) -> Bool {
+  claim result == not @may_have_marker(position)
+
   count = min(@window.end() - position, marker_bits)
   errors = (@window.bits_at(position, count) ^ (u64(marker) >> (marker_bits - count))).count_ones()
   min(errors, count - errors) > max_marker_errors

@@ -1,0 +1,85 @@
+// The terms in the synchronizer's claims. They speak of the caller's whole stream, and take their
+// numbers from README.md and not from the code's constants.
+part of sync
+
+import cursor/bits { number_at }
+
+// The polarity of the marker at `position`, if at most three of its bits are wrong.
+spec fn Synchronizer.marker_in_stream(self, position: Int) -> Polarity? {
+  errors = wrong_bits(@window.stream, position, 32)
+  if errors <= 3 { :upright } else if errors >= 29 { :inverted } else { none }
+}
+
+// Whether as much as has arrived at `position` could be a marker.
+spec fn Synchronizer.may_have_marker(self, position: Int) -> Bool {
+  count = (8 * @window.stream.size - position).clamp(0, 32)
+  errors = wrong_bits(@window.stream, position, count)
+  errors <= 3 or errors >= count - 3
+}
+
+// How many of the `count` bits at `position` differ from an upright marker's.
+spec fn wrong_bits(stream: [u8], position: Int, count: Int) -> Int {
+  require 0 <= count <= 32
+
+  (u64.wrap(number_at(stream, position, count)) ^ (u64(0x1acf_fc1d) >> (32 - count))).count_ones()
+}
+
+// The frame behind the marker's place at `position`, if it's good.
+spec fn Synchronizer.frame_in_stream(self, position: Int, polarity: Polarity) -> Frame? {
+  frame.parse(window.bytes_in(@window.stream, position + 32, @frame_size, polarity))
+}
+
+// Nothing is left to decide until more of the stream arrives.
+pub spec fn Synchronizer.is_caught_up(self) -> Bool {
+  next = if @state is :locked(alignment) { alignment.due } else { @hunt_from }
+  8 * @window.stream.size < next + 32 + 8 * @frame_size
+}
+
+// What comes of a healthy alignment. `frames` were found, and `after` is what's left. All of it is
+// decided by the marker and the frame that are due, so a marker anywhere else has no effect.
+spec fn is_alignment_honored(healthy: Alignment, frames: [Found], after: Synchronizer) -> Bool {
+  Alignment { due, confidence, .. } = healthy
+  end = due + 32 + 8 * after.frame_size
+  seen = after.marker_in_stream(due)
+  polarity = seen else healthy.polarity
+  if 8 * after.window.stream.size < end {
+    frames.is_empty() and after.state == :locked(healthy)
+  } else if after.frame_in_stream(due, polarity) is some(good) {
+    // A good frame is kept even if its marker is spoiled.
+    frames is [found]
+      and found.frame == good
+      and found.position == due
+      and after.is_locked_on(end, polarity, min(confidence + 1, 4))
+  } else if seen is not none and confidence > 1 {
+    frames.is_empty() and after.is_locked_on(end, polarity, confidence - 1)
+  } else {
+    true  // A bad frame had no marker or took the last point, so a hunt begins.
+  }
+}
+
+spec fn Synchronizer.is_locked_on(self, due: Int, polarity: Polarity, confidence: Int) -> Bool {
+  @state is :locked(now)
+    and now.due == due
+    and now.polarity == polarity
+    and now.confidence == confidence
+}
+
+// Each of `frames` follows a gap unless it starts just where the frame before it ended, even if an
+// earlier call found that one.
+spec fn are_gaps_marked(before: Synchronizer, frames: [Found], after: Synchronizer) -> Bool {
+  period = 32 + 8 * before.frame_size
+  after.frame_size == before.frame_size
+    and every i, found in frames {
+      found.follows_gap
+        == if i == 0 {
+          before.last_frame_end != found.position
+        } else {
+          frames[i - 1].position + period != found.position
+        }
+    }
+    and if frames.last() is some(last) {
+      after.last_frame_end is some(end) and end == last.position + period
+    } else {
+      after.last_frame_end == before.last_frame_end
+    }
+}
