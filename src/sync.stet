@@ -53,6 +53,10 @@ pub type Synchronizer {
   last_frame_end: Int? = none,
   pub readonly counts: Counts = Counts {},
 }
+  // An alignment is in step with the last good frame, and has paid for each bad one since.
+  claim if @state is :locked(alignment) | :coasting(alignment) {
+    @last_frame_end is some(end) and @is_in_step(end, alignment.due, 4 - alignment.confidence)
+  }
 
 pub fn Synchronizer.new(frame_size: FrameSize) -> Synchronizer {
   claim result.is_caught_up()
@@ -66,6 +70,7 @@ pub fn Synchronizer.push(edit self, byte: u8) -> List<Found> {
   claim @is_caught_up() and @window.stream == old @window.stream + [byte]
   claim if old @state is :locked(healthy) { is_alignment_honored(healthy, result, self) }
   claim are_gaps_marked(old self, result, self)
+  claim is_none_overlooked(old self, result, self)
 
   @window.push(byte)
   if @can_step() { @catch_up() } else { [] }
@@ -82,6 +87,7 @@ pub fn Synchronizer.finish(edit self) -> List<Found> {
   }
 
   claim are_gaps_marked(old self, result, self)
+  claim is_none_overlooked(old self, result, self)
 
   if @state is :locked(alignment) and @lacks_marker_at(alignment.due) {
     @state = :coasting(alignment)
@@ -107,10 +113,12 @@ fn Synchronizer.catch_up(edit self) -> List<Found> {
   }
 
   claim are_gaps_marked(old self, result, self)
+  claim is_none_overlooked(old self, result, self)
 
   var frames = List<Found>()
   while @can_step() {
     invariant are_gaps_marked(old self, frames, self)
+    invariant is_none_overlooked(old self, frames, self)
     invariant @window.stream == old @window.stream
     invariant if old @state is :locked(healthy) and @window.end() < healthy.due + 2 * @period() {
       (frames.is_empty() and @state == old @state) or is_alignment_honored(healthy, frames, self)
@@ -145,6 +153,17 @@ fn Synchronizer.step(edit self) -> Found? {
     @last_frame_end == old @last_frame_end
   }
 
+  // A position is passed only if no intact frame is there, or for a good frame that was due.
+  claim @window.stream == old @window.stream and @frame_size == old @frame_size
+  claim if result is some(found) {
+    @hunt_from == found.position + 1
+      and (found.position == old @hunt_from
+        or old @last_frame_end is some(end) and @is_in_step(end, found.position, 3))
+  } else {
+    @hunt_from == old @hunt_from
+      or @hunt_from == old @hunt_from + 1 and not @has_intact_frame(old @hunt_from)
+  }
+
   match @state {
     :locked(alignment) => @check_due(alignment)
     :coasting(alignment) if @hunt_from == alignment.due => @check_due(alignment)
@@ -154,6 +173,8 @@ fn Synchronizer.step(edit self) -> Found? {
 
 // A marker may just be data, so it takes a good frame behind it to start an alignment.
 fn Synchronizer.hunt(edit self) -> Found? {
+  claim (result is not none) == @has_intact_frame(old @hunt_from)
+
   position = @hunt_from
   @hunt_from += 1
   polarity = try marker_polarity(@window.word_at(position), 0)
@@ -163,6 +184,8 @@ fn Synchronizer.hunt(edit self) -> Found? {
 }
 
 fn Synchronizer.check_due(edit self, alignment: Alignment) -> Found? {
+  proved require @state == :locked(alignment) or @state == :coasting(alignment)
+
   Alignment { due, confidence, .. } = alignment
   seen = @marker_at(due)
   polarity = seen else alignment.polarity
@@ -224,6 +247,10 @@ fn Synchronizer.lacks_marker_at(self, position: Int) -> Bool {
 }
 
 fn marker_polarity(word: u32, max_errors: Int) -> Polarity? {
+  claim if max_errors == 0 {
+    (result == :upright) == (word == 0x1acf_fc1d) and (result == :inverted) == (word == 0xe530_03e2)
+  }
+
   errors = (word ^ marker).count_ones()
   if errors <= max_errors { return :upright }
   if marker_bits - errors <= max_errors { :inverted } else { none }

@@ -29,6 +29,20 @@ spec fn Synchronizer.frame_in_stream(self, position: Int, polarity: Polarity) ->
   frame.parse(window.bytes_in(@window.stream, position + 32, @frame_size, polarity))
 }
 
+// Whether an exact marker is at `position`, upright or inverted, with a good frame behind it.
+spec fn Synchronizer.has_intact_frame(self, position: Int) -> Bool {
+  word = number_at(@window.stream, position, 32)
+  (word == 0x1acf_fc1d and @frame_in_stream(position, :upright) is not none)
+    or (word == 0xe530_03e2 and @frame_in_stream(position, :inverted) is not none)
+}
+
+// Whether `position` is a whole number of frames after `end`, and at most `max_between` of them.
+spec fn Synchronizer.is_in_step(self, end: Int, position: Int, max_between: Int) -> Bool {
+  any between in 0..4 {
+    between <= max_between and position == end + between * (32 + 8 * @frame_size)
+  }
+}
+
 // Nothing is left to decide until more of the stream arrives.
 pub spec fn Synchronizer.is_caught_up(self) -> Bool {
   next = if @state is :locked(alignment) { alignment.due } else { @hunt_from }
@@ -82,4 +96,29 @@ spec fn are_gaps_marked(before: Synchronizer, frames: [Found], after: Synchroniz
     } else {
       after.last_frame_end == before.last_frame_end
     }
+}
+
+// An intact frame is left out of `frames` only if a hunt can still reach it, or if it lies between
+// two good frames that are in step, where rule 1 says that it's data.
+spec fn is_none_overlooked(before: Synchronizer, frames: [Found], after: Synchronizer) -> Bool {
+  every i, found in frames {
+    is_due = if i == 0 {
+      before.last_frame_end is some(end) and before.is_in_step(end, found.position, 3)
+    } else {
+      before.is_in_step(frames[i - 1].position + 32 + 8 * before.frame_size, found.position, 3)
+    }
+
+    is_due or after.is_barren(before.searched_to(frames[..i]), found.position)
+  }
+    and after.hunt_from >= before.searched_to(frames)
+    and after.is_barren(before.searched_to(frames), after.hunt_from)
+}
+
+// Where a hunt would go on from, just after these frames were found.
+spec fn Synchronizer.searched_to(self, frames: [Found]) -> Int {
+  if frames.last() is some(last) { last.position + 1 } else { @hunt_from }
+}
+
+spec fn Synchronizer.is_barren(self, from: Int, to: Int) -> Bool {
+  every position in from..to { not @has_intact_frame(position) }
 }
