@@ -10,6 +10,13 @@ pub spec fn covers(ranges: [Range], offset: Int) -> Bool {
   any range in ranges { range.has(offset) }
 }
 
+// The ranges are in order, none is empty, and no two overlap or touch.
+pub spec fn are_tidy(ranges: [Range]) -> Bool {
+  every j, range in ranges {
+    range.start < range.end and every i in 0..j { ranges[i].end < range.start }
+  }
+}
+
 pub type Missing {
   // The start of each missing range, by its end.
   starts: SortedMap<Int, Int>,
@@ -46,6 +53,16 @@ pub fn Missing.is_empty(self) -> Bool {
 // The missing ranges, in order.
 pub fn Missing.ranges(self) -> List<Range> {
   claim every offset: Int { @has(offset) == covers(result, offset) }
+  claim are_tidy(result)
+
+  spec entries = @starts.entries()
+  prove every j in 0..entries.size {
+    every i in 0..j { entries[i].key < entries[j].key }
+  }
+
+  prove every j in 0..entries.size {
+    every i in 0..j { entries[i].key < entries[j].value }
+  }
 
   @starts.iter().map((end, start) => Range { start, end })
 }

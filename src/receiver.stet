@@ -106,6 +106,9 @@ pub fn Receiver.peak_held(self) -> Int { @assembler.peak_held }
 
 // Hands over the newly finished files, and says what's missing so far.
 pub fn Receiver.report(edit self) -> Report {
+  claim result.files == old @assembler.uncollected and @assembler.uncollected.is_empty()
+  claim (old @assembler).is_asked_for(result.replays)
+
   Report {
     files: @assembler.collect(),
     replays: @assembler.replays(),
@@ -116,6 +119,11 @@ pub fn Receiver.report(edit self) -> Report {
 
 // Ends the playback with a report. Later bytes are a new playback, which may finish the same files.
 pub fn Receiver.end_playback(edit self) -> Report {
+  claim @assembler.is_asked_for(result.replays) and @assembler.uncollected.is_empty()
+  claim Assembler.collect.calls.size == 1
+    and last Assembler.collect returned files
+    and result.files == files
+
   claim last Synchronizer.finish returned frames and Extractor.extract.calls.size == frames.size
   claim before Extractor.extract(_, frame, follows_gap) {
     last Synchronizer.finish returned frames and is_next_of(frames, frame, follows_gap)
