@@ -1,6 +1,8 @@
 // Puts files together from segments, which may come in any order, overlap or repeat.
+part files_rules
+
 import crc
-import ./missing { Missing, Range, are_tidy, covers }
+import ./missing { Missing, Range, covers }
 import ./segment { Label, Segment }
 
 // Roughly what it takes, in bytes, to keep track of a file and of one piece of it.
@@ -8,27 +10,57 @@ const file_overhead = 1024
 const piece_overhead = 128
 
 pub type File { pub readonly label: Label, pub readonly contents: List<u8> }
-  claim crc.crc32(0, @contents) == @label.checksum
+  claim @contents.size == @label.size and crc.crc32(0, @contents) == @label.checksum
 
 // An unfinished file, and the ranges of it to play again.
 pub data Replay { label: Label, ranges: List<Range> }
 
 type Piece { offset: Size, bytes: List<u8> }
 
-// An unfinished file. Each of its bytes is either missing or in exactly one piece.
-type Partial { missing: Missing, pieces: List<Piece> = [], held: Int = 0 }
+// An unfinished file. `image` is the plain way to hold one: each of its bytes, or none so far.
+type Partial {
+  missing: Missing,
+  pieces: List<Piece> = [],
+  held: Int = 0,
+  image: ProofOnly<List<u8?>>,
+}
+  // Each of its bytes is either missing or in exactly one piece.
+  claim every at: Int {
+    @missing.has(at) == (0 <= at < @image.size and @image[at] is none)
+  }
+  claim every at, byte in @image {
+    @pieces.count(piece => piece.has(at)) == Int(byte is not none)
+  }
+  claim every piece in @pieces { is_part_of(piece, @image) }
 
-fn Partial.new(size: Size) -> Partial { Partial { missing: Missing(size) } }
+fn Partial.new(size: Size) -> Partial {
+  claim result.image == blank_image(size)
+
+  Partial { missing: Missing(size), image: proof_only(blank_image(size)) }
+}
 
 // Keeps the segment's bytes that haven't arrived before.
 fn Partial.add(edit self, segment: Segment) {
+  claim @image == with_segment(old @image, segment)
   claim every at: Int {
     has_arrived = segment.offset <= at < segment.offset + segment.data.size
     @missing.has(at) == ((old @missing).has(at) and not has_arrived)
   }
 
   Segment { offset, data, .. } = segment
-  for range in @missing.fill(Range { start: offset, end: offset + data.size }) {
+  @image = proof_only(with_segment(@image, segment))
+  filled = @missing.fill(Range { start: offset, end: offset + data.size })
+  for done, range in filled {
+    invariant every piece in @pieces { is_part_of(piece, @image) }
+    invariant every at, byte in old @image {
+      @pieces.count(piece => piece.has(at)) == Int(byte is not none or covers(filled[..done], at))
+    }
+
+    prove every at in range.start..range.end {
+      covers(filled, at) and not covers(filled[..done], at)
+    }
+
+    prove covers(filled, range.end - 1)
     @pieces.push(Piece {
       offset: range.start,
       bytes: data[range.start - offset..range.end - offset],
@@ -41,11 +73,36 @@ fn Partial.add(edit self, segment: Segment) {
 // Returns none if the file fails its checksum.
 fn Partial.into_file(take self, label: Label) -> File? {
   require @missing.is_empty()
+  proved require @image.size == label.size
+  claim if result is some(file) { file.label == label and is_image_of(@image, file.contents) }
+  claim every contents: List<u8> {
+    if is_image_of(@image, contents) {
+      (result is not none) == (crc.crc32(0, contents) == label.checksum)
+    }
+  }
 
+  spec image = @image
+  prove every at, byte in image { not @missing.has(at) and byte is not none }
   var pieces = take @pieces, contents = List<u8>()
   pieces.sort_by_int(piece => piece.offset)
   contents.reserve(label.size)
-  for piece in take pieces { contents.extend(piece.bytes) }
+  spec sorted = pieces
+  prove every at in 0..image.size { sorted.count(piece => piece.has(at)) == 1 }
+  for done, piece in take pieces {
+    invariant contents.size <= image.size and is_image_of(image[..contents.size], contents)
+    invariant every at in 0..image.size {
+      sorted[..done].count(earlier => earlier.has(at)) == Int(at < contents.size)
+    }
+
+    proof next_piece_adjoins(sorted, done, contents.size, image.size)
+    contents.extend(piece.bytes)
+  }
+
+  prove is_image_of(image, contents)
+  prove every other: List<u8> {
+    if is_image_of(image, other) { other == contents }
+  }
+
   if crc.crc32(0, contents) == label.checksum { File { label, contents } } else { none }
 }
 
@@ -63,37 +120,12 @@ pub type Assembler {
   // now, so that the verdict doesn't depend on where a read happened to end.
   pub readonly peak_held: Int = 0,
 }
-
-// Whether a segment of this file has come, and the file hasn't been finished.
-pub spec fn Assembler.is_partial(self, label: Label) -> Bool {
-  @progress.get(label) is some(:partial(_))
-}
-
-pub spec fn Assembler.is_finished(self, label: Label) -> Bool {
-  @progress.get(label) is some(:finished)
-}
-
-// Whether this byte of the file is missing. All of an unknown file is.
-pub spec fn Assembler.lacks(self, label: Label, at: Int) -> Bool {
-  match @progress.get(label) {
-    none => 0 <= at < label.size
-    some(:partial(partial)) => partial.missing.has(at)
-    some(:finished) => false
-  }
-}
-
-// Whether `replays` lists each unfinished file once, with just the bytes that it lacks.
-pub spec fn Assembler.is_asked_for(self, replays: [Replay]) -> Bool {
-  every label, _ in @progress {
-    not @is_partial(label) or replays.any(replay => replay.label == label)
-  }
-    and every j, replay in replays {
-      @is_partial(replay.label)
-        and every i in 0..j { replays[i].label != replay.label }
-        and are_tidy(replay.ranges)
-        and every at: Int { covers(replay.ranges, at) == @lacks(replay.label, at) }
+  // A file never stays unfinished with nothing to ask for.
+  claim every label, progress in @progress {
+    if progress is :partial(partial) {
+      partial.image.size == label.size and partial.image.has(none)
     }
-}
+  }
 
 pub fn Assembler.new() -> Assembler {
   claim result.progress.is_empty() and result.uncollected.is_empty()
@@ -119,6 +151,22 @@ pub fn Assembler.add(edit self, segment: Segment) -> Outcome {
       and @uncollected == old @uncollected + [file]
   } else {
     @uncollected == old @uncollected
+  }
+
+  // Its bytes are those that its segments brought, and only a wrong checksum holds it back.
+  spec merged = with_segment((old self).image_of(segment.label), segment)
+  claim if (old self).is_finished(segment.label) {
+    result is :accepted
+  } else if merged.has(none) {
+    result is :accepted and @is_partial(segment.label) and @image_of(segment.label) == merged
+  } else if result is :accepted {
+    @is_finished(segment.label)
+      and @uncollected.last() is some(file)
+      and is_image_of(merged, file.contents)
+  } else {
+    every contents: List<u8> {
+      if is_image_of(merged, contents) { crc.crc32(0, contents) != segment.label.checksum }
+    }
   }
 
   // No other file is touched, and nor is one that's finished.

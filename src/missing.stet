@@ -77,6 +77,8 @@ pub fn Missing.fill(edit self, arrived: Range) -> List<Range> {
     covers(result, offset) == ((old self).has(offset) and arrived.has(offset))
   }
 
+  claim are_tidy(result)
+
   var filled = List<Range>()
   while @first_overlapping(arrived) is some(hole) {
     invariant every offset: Int {
@@ -91,6 +93,14 @@ pub fn Missing.fill(edit self, arrived: Range) -> List<Range> {
       covers(filled, offset) == ((old self).has(offset) and not @has(offset))
     }
 
+    invariant are_tidy(filled)
+    invariant every range in filled {
+      every offset: Int {
+        if arrived.has(offset) and @has(offset) { range.end < offset }
+      }
+    }
+
+    prove @has(max(hole.start, arrived.start))
     _ = @starts.remove(hole.end)
     if hole.start < arrived.start { _ = @starts.put(arrived.start, hole.start) }
     if arrived.end < hole.end { _ = @starts.put(hole.end, arrived.end) }
@@ -105,6 +115,12 @@ fn Missing.first_overlapping(self, range: Range) -> Range? {
     @starts.get(hole.end) == hole.start and max(hole.start, range.start) < min(hole.end, range.end)
   } else {
     every offset: Int { not (range.has(offset) and @has(offset)) }
+  }
+
+  claim if result is some(hole) {
+    every offset: Int {
+      if range.has(offset) and @has(offset) { hole.start <= offset and offset != hole.end }
+    }
   }
 
   var later = @starts.iter().greater_than(range.start)
