@@ -35,6 +35,22 @@ pub data Frame {
 pub fn parse(bytes: [u8]) -> Frame? {
   require bytes.size >= header_size + check_size
 
+  // The numbers here are from README.md's layout.
+  spec end = bytes.size - 2
+  spec start = 256 * (bytes[6] % 8) + bytes[7]
+  spec is_filler = bytes[1] % 64 == 63 or start == 0x7fe
+  claim (result is not none)
+    == (bytes[0] / 64 == 1
+      and ccitt.update_raw(0xffff, bytes[..end]) == big_endian(bytes[end..])
+      and (is_filler or start == 0x7ff or start < end - 8))
+
+  claim if result is some(frame) {
+    frame.channel == bytes[1] % 64
+      and frame.count == 65_536 * bytes[2] + 256 * bytes[3] + bytes[4]
+      and frame.pointer == if is_filler or start == 0x7ff { none } else { some(start) }
+      and frame.data == if is_filler { [] } else { bytes[8..end] }
+  }
+
   data_end = bytes.size - check_size
   if bytes[0] >> 6 != version { return none }
   if ccitt.update_raw(0xffff, bytes[..data_end]) != bytes.load_be16(data_end) { return none }

@@ -83,7 +83,27 @@ spec fn is_next_of(frames: [Found], frame: Frame, follows_gap: Bool) -> Bool {
     and found.follows_gap == follows_gap
 }
 
+spec fn segment_in(packet: [u8], apid: Apid) -> Segment? {
+  if 6 <= packet.size <= 1 << 48 {
+    segment.parse(try packets.payload_for(packet, apid))
+  } else {
+    none
+  }
+}
+
 fn Receiver.accept_frame(edit self, found: Found) {
+  // The assembler is given every segment in the frame's packets, and no other.
+  spec apid = (old self).settings.apid
+  claim last Extractor.extract returned ended and every packet in ended {
+    segment_in(packet, apid) is not some(carried)
+      or any Assembler.add(_, part) returned _ { part == carried }
+  }
+
+  claim before Assembler.add(_, part) {
+    last Extractor.extract returned ended
+      and any packet in ended { segment_in(packet, apid) == part }
+  }
+
   for packet in @extractor.extract(found.frame, found.follows_gap) {
     payload = packets.payload_for(packet, @settings.apid) else continue
     part = segment.parse(payload) else {
@@ -98,6 +118,13 @@ fn Receiver.accept_frame(edit self, found: Found) {
 
 // Makes a file known, so that it's asked for even if none of its packets arrive.
 pub fn Receiver.want(edit self, label: Label) {
+  claim @assembler.is_partial(label) or @assembler.is_finished(label)
+  claim every any_label: Label {
+    every at: Int {
+      @assembler.lacks(any_label, at) == (old @assembler).lacks(any_label, at)
+    }
+  }
+
   _ = @assembler.add(Segment { label, offset: 0, data: [] })
 }
 
@@ -107,7 +134,7 @@ pub fn Receiver.peak_held(self) -> Int { @assembler.peak_held }
 // Hands over the newly finished files, and says what's missing so far.
 pub fn Receiver.report(edit self) -> Report {
   claim result.files == old @assembler.uncollected and @assembler.uncollected.is_empty()
-  claim (old @assembler).is_asked_for(result.replays)
+  claim (old @assembler).is_asked_for(result.replays) and @assembler.is_asked_for(result.replays)
 
   Report {
     files: @assembler.collect(),

@@ -19,6 +19,22 @@ pub fn checked_label(id: u32, size: u32, checksum: u32) -> Label? {
 
 // Returns none if the payload is too short, or contradicts itself.
 pub fn parse(payload: [u8]) -> Segment? {
+  claim if payload.size < 16 {
+    result is none
+  } else {
+    (id, size) = (big_endian(payload[..4]), big_endian(payload[4..8]))
+    (checksum, offset) = (big_endian(payload[8..12]), big_endian(payload[12..16]))
+    is_possible = offset + payload.size - 16 <= size and (size > 0 or checksum == 0)
+    (result is not none) == is_possible
+      and if result is some(part) {
+        part.label.id == id
+          and part.label.size == size
+          and part.label.checksum == checksum
+          and part.offset == offset
+          and part.data == payload[16..]
+      }
+  }
+
   if payload.size < header_size { return none }
   label = try checked_label(payload.load_be32(0), payload.load_be32(4), payload.load_be32(8))
   offset = Int(payload.load_be32(12))
