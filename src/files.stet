@@ -176,6 +176,8 @@ pub fn Assembler.add(edit self, segment: Segment) -> Outcome {
     }
   }
 
+  claim @peak_held >= old @peak_held
+
   label = segment.label
   if not @progress.has(label) { @progress[label] = :partial(Partial(label.size)) }
   overhead = file_overhead * @progress.size

@@ -1,4 +1,5 @@
 // These tests run the real main on a simulated network and clock.
+import crc
 import tasks
 import server/scenarios { checkpoint, send_sigterm, wait, write_bytes }
 import ./recorder
@@ -97,6 +98,25 @@ test "a caller who goes over the quota is told so, and nobody else is affected" 
     expect reply.bytes() == "error over quota\n"
     expect reply.is_closed()
     expect send("b", "end\n") == slipped_report
+  })
+}
+
+test "going over the quota for a moment counts, wherever the reads end" with scenarios {
+  // The file's eight pieces are too many, but what's held once they're joined isn't.
+  var packets =
+    List.filled_by(8, at => recorder.file_packets(1, "abcdefgh", at, at + 1, apid: 9)[0])
+  packets.append(recorder.file_packets(2, "xy", 0, 1, apid: 9))
+  command = data_command(recorder.to_bytes(recorder.stream(recorder.frames_of(packets, 82))))
+  size = each(1, 86, command.size)
+  with_server(() => {
+    wants = List.filled_by(1021, id => "want {id} 1 0\n").join("")
+    expect send("a", "{wants}want 2 2 {crc.crc32(0, "xy").hex(8)}\n") == ""
+    var reply = ""
+    for part in command.chunks(size) {
+      if reply.is_empty() { reply = send("a", part) }
+    }
+
+    expect reply == "error over quota\n"
   })
 }
 

@@ -40,8 +40,12 @@ pub fn Receiver.new(settings: Settings) -> Receiver {
 pub fn Receiver.feed(edit self, bytes: [u8]) {
   claim identical(after_bytes(old self, bytes), some(self))
 
+  // Going over a quota partway through a read still shows at its end.
+  claim @peak_held() >= (old self).peak_held()
+
   for at, byte in bytes {
     invariant identical(after_bytes(old self, bytes[..at]), some(self))
+    invariant @peak_held() >= (old self).peak_held()
 
     @push(byte)
   }
@@ -68,6 +72,7 @@ pub proof fn division_is_ignored(receiver: Receiver, first: [u8], second: [u8]) 
 }
 
 fn Receiver.push(edit self, byte: u8) {
+  claim @peak_held() >= (old self).peak_held()
   claim last Synchronizer.push returned frames and Extractor.extract.calls.size == frames.size
   claim before Extractor.extract(_, frame, follows_gap) {
     last Synchronizer.push returned frames and is_next_of(frames, frame, follows_gap)
@@ -92,6 +97,8 @@ spec fn segment_in(packet: [u8], apid: Apid) -> Segment? {
 }
 
 fn Receiver.accept_frame(edit self, found: Found) {
+  claim @peak_held() >= (old self).peak_held()
+
   // The assembler is given every segment in the frame's packets, and no other.
   spec apid = (old self).settings.apid
   claim last Extractor.extract returned ended and every packet in ended {

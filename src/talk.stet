@@ -81,6 +81,10 @@ fn receive_playback(
       and identical(receiver.after_bytes(old session, connection.consumed[start..]), some(session))
   }
 
+  // Nor does the quota's verdict, since the peak that it goes by never falls.
+  claim if succeeds { size == 0 or session.peak_held() <= quota }
+  claim if fails OverQuota(_) { session.peak_held() > quota }
+
   var left: Int = size
   while left > 0 {
     invariant 0 <= left <= size and connection.consumed.size == start + size - left
