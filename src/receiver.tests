@@ -121,6 +121,15 @@ test "a packet isn't joined across the end of a playback" {
   }
 }
 
+test "a last frame that a slip brought in early still finishes its file" {
+  // The third frame loses two bytes, by when the alignment can outlast a bad frame.
+  start = clean_playback(file_packets(1, "x".repeat(100), 0, 100))
+  var receiver = Receiver(settings)
+  receiver.feed(start[..150] + start[152..] + clean_playback(file_packets(2, "last", 0, 4)))
+  expect receiver.report().files.is_empty()
+  expect receiver.end_playback().files.map(file => file.contents) == ["last".bytes]
+}
+
 test "other applications' packets are skipped, and bad segments and files are counted" {
   var altered = file_packets(3, "abc", 0, 3)
   altered[0][22] = 'X'

@@ -53,6 +53,8 @@ pub type Synchronizer {
   last_frame_end: Int? = none,
   pub readonly counts: Counts = Counts {},
 }
+  // The bits that a hunt may go back for are never dropped.
+  claim @window.start <= @hunt_from
   // An alignment is in step with the last good frame, and has paid for each bad one since.
   claim if @state is :locked(alignment) | :coasting(alignment) {
     @last_frame_end is some(end) and @is_in_step(end, alignment.due, 4 - alignment.confidence)
@@ -71,6 +73,7 @@ pub fn Synchronizer.push(edit self, byte: u8) -> List<Found> {
   claim if old @state is :locked(healthy) { is_alignment_honored(healthy, result, self) }
   claim are_gaps_marked(old self, result, self)
   claim is_none_overlooked(old self, result, self)
+  claim every found in result { @is_in_stream(found) }
 
   @window.push(byte)
   if @can_step() { @catch_up() } else { [] }
@@ -82,12 +85,17 @@ pub fn Synchronizer.push(edit self, byte: u8) -> List<Found> {
 pub fn Synchronizer.finish(edit self) -> List<Found> {
   proved require @is_caught_up()
   claim @is_caught_up()
-  claim if old @state is :locked(healthy) and (old self).may_have_marker(healthy.due) {
-    result.is_empty() and @state == old @state
+  claim if old @state is :locked(healthy) {
+    if (old self).may_have_marker(healthy.due) {
+      result.is_empty() and @state == old @state
+    } else {
+      has_hunted(result, self)
+    }
   }
 
   claim are_gaps_marked(old self, result, self)
   claim is_none_overlooked(old self, result, self)
+  claim every found in result { @is_in_stream(found) }
 
   if @state is :locked(alignment) and @lacks_marker_at(alignment.due) {
     @state = :coasting(alignment)
@@ -112,14 +120,19 @@ fn Synchronizer.catch_up(edit self) -> List<Found> {
     is_alignment_honored(healthy, result, self)
   }
 
+  claim if (old self).is_only_hunting() { has_hunted(result, self) }
+
   claim are_gaps_marked(old self, result, self)
   claim is_none_overlooked(old self, result, self)
+  claim every found in result { @is_in_stream(found) }
 
   var frames = List<Found>()
   while @can_step() {
     invariant are_gaps_marked(old self, frames, self)
     invariant is_none_overlooked(old self, frames, self)
+    invariant every found in frames { @is_in_stream(found) }
     invariant @window.stream == old @window.stream
+    invariant if (old self).is_only_hunting() { has_hunted(frames, self) }
     invariant if old @state is :locked(healthy) and @window.end() < healthy.due + 2 * @period() {
       (frames.is_empty() and @state == old @state) or is_alignment_honored(healthy, frames, self)
     }
@@ -133,6 +146,8 @@ fn Synchronizer.catch_up(edit self) -> List<Found> {
 
 // Tries the next position.
 fn Synchronizer.step(edit self) -> Found? {
+  proved require not @is_caught_up()
+
   // Whatever the data holds, a healthy alignment yields no frame but the one that's due.
   claim if old @state is :locked(before) and result is some(found) { found.position == before.due }
 
@@ -143,6 +158,12 @@ fn Synchronizer.step(edit self) -> Found? {
     is_kept = @state is :locked(after) and after.due == before.due + 32 + 8 * @frame_size
     (result is not none) == is_good and is_kept == (is_good or before.confidence > 1)
   }
+
+  claim if old @state is :locked(healthy) and @window.end() < healthy.due + 2 * @period() {
+    is_alignment_honored(healthy, if result is some(found) { [found] } else { [] }, self)
+  }
+
+  claim if (old self).is_only_hunting() and result is none { @is_only_hunting() }
 
   // A frame follows a gap unless it starts just where the last one ended.
   claim if result is some(found) {
@@ -155,6 +176,7 @@ fn Synchronizer.step(edit self) -> Found? {
 
   // A position is passed only if no intact frame is there, or for a good frame that was due.
   claim @window.stream == old @window.stream and @frame_size == old @frame_size
+  claim if result is some(found) { @is_in_stream(found) }
   claim if result is some(found) {
     @hunt_from == found.position + 1
       and (found.position == old @hunt_from
@@ -174,6 +196,11 @@ fn Synchronizer.step(edit self) -> Found? {
 // A marker may just be data, so it takes a good frame behind it to start an alignment.
 fn Synchronizer.hunt(edit self) -> Found? {
   claim (result is not none) == @has_intact_frame(old @hunt_from)
+  claim if result is some(found) {
+    @marker_in_stream(found.position) is some(polarity)
+      and @frame_in_stream(found.position, polarity) == found.frame
+      and @is_locked_on(found.position + @period(), polarity, 1)
+  }
 
   position = @hunt_from
   @hunt_from += 1
@@ -211,6 +238,8 @@ fn Synchronizer.lock_on(
   polarity: Polarity,
   confidence: Confidence,
 ) -> Found {
+  proved require @window.start <= position
+
   follows_gap = @last_frame_end != position
   end = position + @period()
   @state = :locked(Alignment { due: end, polarity, confidence })

@@ -128,6 +128,23 @@ test "the last frame is found however little is left of the one before it" {
     == [0, 1, 2, 4]
 }
 
+test "a hunt can go back even when old bits are about to be dropped" {
+  // The window first drops bits after 16 KiB, which is inside frame 372.
+  bits = numbered_stream(380)
+  hit = each(369..376)
+  at = hit * period + 100
+  expect numbers_found(bits[..at] + bits[at + 60..])
+    == List.filled_by(380, i => i).filter(n => n != hit)
+}
+
+test "a spoiled marker is read in the polarity of the one before it" {
+  var bits = numbered_stream(5)
+  (inverted_from, spoiled) = each((0, 1), (2, 3))
+  invert(edit bits[inverted_from * period..])
+  invert(edit bits[spoiled * period..spoiled * period + 16])
+  expect numbers_found(bits) == [0, 1, 2, 3, 4]
+}
+
 test "a long stream isn't kept, whether or not it has frames" {
   var synchronizer = Synchronizer(frame_size)
   _ = synchronizer.push_all(each(numbered_stream(1000), to_bits("noise".repeat(9000))))

@@ -29,6 +29,10 @@ spec fn Synchronizer.frame_in_stream(self, position: Int, polarity: Polarity) ->
   frame.parse(window.bytes_in(@window.stream, position + 32, @frame_size, polarity))
 }
 
+spec fn Synchronizer.is_in_stream(self, found: Found) -> Bool {
+  any polarity: Polarity { @frame_in_stream(found.position, polarity) == found.frame }
+}
+
 // Whether an exact marker is at `position`, upright or inverted, with a good frame behind it.
 spec fn Synchronizer.has_intact_frame(self, position: Int) -> Bool {
   word = number_at(@window.stream, position, 32)
@@ -67,7 +71,22 @@ spec fn is_alignment_honored(healthy: Alignment, frames: [Found], after: Synchro
   } else if seen is not none and confidence > 1 {
     frames.is_empty() and after.is_locked_on(end, polarity, confidence - 1)
   } else {
-    true  // A bad frame had no marker or took the last point, so a hunt begins.
+    // A bad frame had no marker, or took the last point.
+    has_hunted(frames, after)
+  }
+}
+
+// A hunt has either found a frame, or is still going on.
+spec fn has_hunted(frames: [Found], after: Synchronizer) -> Bool {
+  not frames.is_empty() or after.is_only_hunting()
+}
+
+// No alignment is healthy, and no frame that's due has arrived.
+spec fn Synchronizer.is_only_hunting(self) -> Bool {
+  match @state {
+    :hunting => true
+    :coasting(weak) => 8 * @window.stream.size < weak.due + 32 + 8 * @frame_size
+    :locked(_) => false
   }
 }
 
