@@ -131,6 +131,152 @@ test "callers who send halves of one file at once don't see each other's" with s
   })
 }
 
+// Two of these share an id, and the checksum of "c" starts with a zero.
+const originals: List<(Int, Text)> = [(1, "abcdef"), (1, "uvwxyz"), (4_000_000_000, "c")]
+
+type Which = Int where 0 <= it < 3
+type Offset = Int where 0 <= it < 6
+type Length = Int where 1 <= it <= 6
+
+type Action =
+  | send(Which, Offset, Length)
+  | spoil(Which, Offset)
+  | malformed
+  | want(Which)
+  | report
+  | end
+
+type Actions = List<Action> where it.size <= 20
+
+// What README.md and NOTES.md say of one connection, kept a byte at a time.
+type Model {
+  arrived: Map<Which, List<u8?>> = Map(),
+  finished: Set<Which> = Set(),
+  uncollected: Text = "",
+  frames: Int = 0,
+  malformed: Int = 0,
+  corrupt: Int = 0,
+}
+
+fn label_of(which: Which) -> Text {
+  (id, contents) = originals[which]
+  "{id} {contents.size} {crc.crc32(0, contents).hex(8)}"
+}
+
+fn Model.add(edit self, which: Which, offset: Int, data: [u8]) {
+  if @finished.has(which) { return }
+  contents = originals[which].1
+  blank: List<u8?> = List.filled(contents.size, none)
+  edit bytes = @arrived.get_or_insert(which, blank)
+  for i, byte in data { bytes[offset + i] = bytes[offset + i] else byte }
+  if bytes.has(none) { return }
+
+  if bytes.filter_map(byte => byte) == contents.bytes {
+    @finished.add(which)
+    @uncollected.add("file {label_of(which)}\n{contents}\n")
+  } else {
+    bytes = blank
+    @corrupt += 1
+  }
+}
+
+fn Model.report(edit self) -> Text {
+  var text = replace(edit @uncollected, "")
+  for which, bytes in @arrived {
+    if @finished.has(which) { continue }
+    text.add("partial {label_of(which)}\n")
+    var at = 0
+    for run in bytes.chunks_by(byte => byte is none) {
+      if run[0] is none {
+        text.add("replay {originals[which].0} {at} {at + run.size}\n")
+      }
+
+      at += run.size
+    }
+  }
+
+  text.add("done frames={@frames} damaged=0 alignments={min(@frames, 1)} ")
+  text + "segments={@frames - @malformed} malformed={@malformed} corrupt={@corrupt}\n"
+}
+
+// Plays a packet in a frame of its own.
+fn Model.play(edit self, packet: List<u8>) {
+  @frames += 1
+  playback = recorder.to_bytes(recorder.stream(recorder.frames_of([packet], 82)))
+  expect send("a", data_command(playback)) == ""
+}
+
+fn Model.perform(edit self, action: Action) {
+  match action {
+    :send(which, offset, length) => {
+      (id, contents) = originals[which]
+      start = offset % contents.size
+      packet =
+        recorder.file_packets(id, contents, start, min(start + length, contents.size), apid: 9)[0]
+      @add(which, start, packet[22..])
+      @play(packet)
+    }
+    :spoil(which, offset) => {
+      (id, contents) = originals[which]
+      at = offset % contents.size
+      var packet = copy recorder.file_packets(id, contents, at, at + 1, apid: 9)[0]
+      packet[22] = '?'
+      @add(which, at, "?")
+      @play(packet)
+    }
+    :malformed => {
+      @malformed += 1
+      @play(recorder.packet(9, "short"))
+    }
+    :want(which) => {
+      @add(which, 0, [])
+      expect send("a", "want {label_of(which)}\n") == ""
+    }
+    :report => expect send("a", "report\n") == @report()
+    :end => {
+      expect send("a", "end\n") == @report()
+      @frames = 0
+      @malformed = 0
+      @corrupt = 0
+    }
+  }
+}
+
+fn expect_agreement(actions: [Action]) {
+  with_server(() => {
+    var model = Model {}
+    for action in actions { model.perform(action) }
+    model.perform(:end)
+  })
+}
+
+test "the reports agree with a plain model" (actions: Actions) with scenarios {
+  expect_agreement(actions)
+}
+
+test "a report lists several files and ranges, in order" with scenarios {
+  expect_agreement([
+    :send(1, 1, 1),
+    :send(1, 3, 1),
+    :want(2),
+    :send(0, 2, 2),
+    :malformed,
+    :report,
+    :spoil(2, 0),
+    :spoil(2, 0),
+    :send(0, 0, 6),
+    :send(2, 0, 1),
+    :send(1, 0, 6),
+  ])
+}
+
+test "a line may have 256 bytes" with scenarios {
+  with_server(() => {
+    expect send("a", "{"end".pad_end(256)}\n") == empty_report
+    expect send("a", "{"end".pad_end(257)}\n") == "error bad command\n"
+  })
+}
+
 test "playback isn't mistaken for commands, and only its end is answered" with scenarios {
   with_server(() => {
     expect send("a", "data 4\nend\ndata 0\n") == ""
