@@ -77,3 +77,18 @@ test "memory is counted for what has arrived, and not for the size on a label" {
   expect assembler.peak_held == file_overhead + piece_overhead + 2
   expect assembler.wanted() == [(0, 0xffff_fffd)]
 }
+
+test "the quota counts every file's pieces, and finished files until they're collected" {
+  var assembler = Assembler()
+  assembler.add_part(1, alphabet, 0, 26)
+  expect assembler.peak_held == 1024 + 128 + 26
+
+  assembler.add_part(2, alphabet, 5, 10)
+  assembler.add_part(3, alphabet, 0, 3)
+  expect assembler.peak_held == 3 * 1024 + 26 + (128 + 5) + (128 + 3)
+
+  // This segment makes two pieces, one on each side of the first.
+  expect assembler.collect().size == 1
+  assembler.add_part(2, alphabet, 0, 12)
+  expect assembler.peak_held == 3 * 1024 + (3 * 128 + 12) + (128 + 3)
+}

@@ -130,6 +130,22 @@ test "a last frame that a slip brought in early still finishes its file" {
   expect receiver.end_playback().files.map(file => file.contents) == ["last".bytes]
 }
 
+test "files on two channels come through the smallest and the largest frames" {
+  frame_size = each(11, 12, 2048)
+  originals = ["a".repeat(2000), "b".repeat(2000)]
+  channels = List.filled_by(
+    2,
+    id => frames_of(file_packets(id, originals[id], 0, 2000), frame_size, channel: id),
+  )
+  frames = List.filled_by(2 * channels[0].size, i => channels[i % 2][i / 2])
+  var bits = [true, false, true] + recorder.stream(frames)
+  invert(edit bits)
+
+  var receiver = Receiver(Settings { ..settings, frame_size })
+  receiver.feed(to_bytes(bits))
+  expect receiver.end_playback().files.map(file => file.contents.utf8_lossy()) == originals
+}
+
 test "other applications' packets are skipped, and bad segments and files are counted" {
   var altered = file_packets(3, "abc", 0, 3)
   altered[0][22] = 'X'

@@ -81,6 +81,24 @@ def check_full_server():
     assert bystander.end()[:2] == ({1: b"kept"}, {})
 
 
+def check_too_many_callers():
+    """A newcomer to a full server is told so, and those who have a place keep it."""
+    callers = []
+    try:
+        for _ in range(200):
+            caller = Caller(ADDRESS)
+            caller.end()
+            callers.append(caller)
+        raise AssertionError("nobody was turned away")
+    except ConnectionError as error:
+        assert str(error) == "error server full", error
+    assert callers and all(caller.end()[:2] == ({}, {}) for caller in callers)
+
+
+def check_port_in_use():
+    assert subprocess.run(COMMAND, capture_output=True, timeout=30).returncode == 1
+
+
 def check_bad_options():
     for option in ["--frame-size=10", "--frame-size=2049", "--apid=2047", "--quota-mib=0"]:
         assert subprocess.run(COMMAND + [option], capture_output=True, timeout=10).returncode == 2
@@ -89,12 +107,14 @@ def check_bad_options():
 def main():
     check_bad_options()
     with running_server():
+        check_port_in_use()
         for check in [check_many_callers, check_large_file, check_many_ranges, check_long_hunt]:
             started = time.monotonic()
             check()
             print(f"{check.__name__}: {time.monotonic() - started:.1f} s")
     with running_server(STET_MEMORY="100M"):
         check_full_server()
+        check_too_many_callers()
 
 
 main()
