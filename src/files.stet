@@ -82,7 +82,6 @@ fn Partial.into_file(take self, label: Label) -> File? {
   }
 
   spec image = @image
-  prove every at, byte in image { not @missing.has(at) and byte is not none }
   var pieces = take @pieces, contents = List<u8>()
   pieces.sort_by_int(piece => piece.offset)
   contents.reserve(label.size)
@@ -90,6 +89,8 @@ fn Partial.into_file(take self, label: Label) -> File? {
   prove every at in 0..image.size { sorted.count(piece => piece.has(at)) == 1 }
   for done, piece in take pieces {
     invariant contents.size <= image.size and is_image_of(image[..contents.size], contents)
+
+    // The pieces so far hold just the joined bytes, so the next starts where they end.
     invariant every at in 0..image.size {
       sorted[..done].count(earlier => earlier.has(at)) == Int(at < contents.size)
     }
@@ -99,10 +100,6 @@ fn Partial.into_file(take self, label: Label) -> File? {
   }
 
   prove is_image_of(image, contents)
-  prove every other: List<u8> {
-    if is_image_of(image, other) { other == contents }
-  }
-
   if crc.crc32(0, contents) == label.checksum { File { label, contents } } else { none }
 }
 

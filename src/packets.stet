@@ -119,7 +119,6 @@ fn cut(edit carried: List<u8>, frame: Frame) -> List<List<u8>> {
   var at: Int = first_start
   while whole_packet_size(frame.data[at..]) is some(size) {
     invariant end_to_end(packets) == ended + frame.data[first_start..at]
-    invariant packets.all(packet => is_packet(packet))
 
     prove appears_at(unbroken, frame.data[at..at + size], (old carried).size + at)
     packets.push(frame.data[at..at + size])

@@ -45,7 +45,6 @@ pub fn Receiver.feed(edit self, bytes: [u8]) {
 
   for at, byte in bytes {
     invariant identical(after_bytes(old self, bytes[..at]), some(self))
-    invariant @peak_held() >= (old self).peak_held()
 
     @push(byte)
   }

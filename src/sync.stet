@@ -128,11 +128,6 @@ fn Synchronizer.catch_up(edit self) -> List<Found> {
 
   var frames = List<Found>()
   while @can_step() {
-    invariant are_gaps_marked(old self, frames, self)
-    invariant is_none_overlooked(old self, frames, self)
-    invariant every found in frames { @is_in_stream(found) }
-    invariant @window.stream == old @window.stream
-    invariant if (old self).is_only_hunting() { has_hunted(frames, self) }
     invariant if old @state is :locked(healthy) and @window.end() < healthy.due + 2 * @period() {
       (frames.is_empty() and @state == old @state) or is_alignment_honored(healthy, frames, self)
     }

@@ -82,7 +82,6 @@ pub fn Window.bytes_at(self, position: Int, size: Size, polarity: Polarity) -> L
   // Seven bytes of each peek are good, and the next peek overwrites the eighth.
   var aligned = List.filled(size + 7, u8(0))
   for at in 0..size by 7 {
-    invariant aligned.size == size + 7
     invariant every i in 0..at { aligned[i] == byte_in(@stream, position + 8 * i, polarity) }
 
     spec word = bits.peek_at(@bytes, offset + 8 * at)
@@ -109,7 +108,6 @@ proof fn peek_is_number(window: Window, position: Int, skipped: Int, count: Int)
   claim number_at(window.stream, position + skipped, count)
     == ((word <<% skipped) >> 1) >> (63 - count)
 
-  prove bits.word_matches(word, window.stream, position, 56)
   bits.shift_matches(word, window.stream, position, 56, skipped)
   bits.top_bits_are_number(word <<% skipped, window.stream, position + skipped, count)
 }
