@@ -54,17 +54,27 @@ Each byte's highest bit comes first, and numbers are big-endian. Frames and pack
 2. **Locked.** The alignment is healthy, and the server looks only where the next frame is due. A good frame adds a point, up to 4, and a bad one takes one away. The marker may have three wrong bits, and may invert.
 3. **Coasting.** If neither a marker nor a good frame is there, the server keeps checking where frames are due, but also hunts in between.
 
-At a confidence of 0, the alignment is lost. A hunt goes back to the last good frame, so it finds the frames that arrived before the slip was noticed.
+At a confidence of 0, the alignment is lost. A hunt goes back to the last good frame, so it finds the frames that arrived before the slip was noticed. At `end` there's a last hunt if the bits that have come show that the marker that's due is missing.
 
 ## What's proved
 
-These hold for every input, in calls that don't panic. A panic would end only that connection.
+These hold for every input, in calls that don't panic. A panic would end only that connection. The numbers are those of the rules in NOTES.md.
 
-- While an alignment is healthy, each step yields no frame but the one that's due, whatever the data holds. If the marker that's due is there, the alignment stays healthy, unless a bad frame takes its last point. The search for last frames at `end` is only tested.
-- A packet's fragment is only ever continued by its channel's frame with the next count, and no fragment outlasts a gap between good frames. Reading the counts, and passing news of a gap from one layer to the next, are only tested.
-- What the server holds after a `data` command depends on its bytes, and not on how they were divided among reads.
-- The ranges kept for an unfinished file are exactly the bytes that none of its segments has brought. Matching segments to files and writing the report are only tested.
+1. **Data can't break a healthy alignment.** What happens to it depends only on the marker and the frame that are due in your stream. A good frame there is kept, even if its marker is spoiled. The alignment stays healthy unless that frame is bad, and either has no marker or takes the last point. At `end` it stays healthy, and yields nothing more, if as much as has come of the next marker could be one.
+2. **Fragments aren't joined across a missing frame.** A fragment is only ever continued by its channel's frame with the next count, and none outlasts a gap between good frames. Every frame that's found is cut into packets, in order. A packet starts where the pointer or the packet before it says, has the size in its header, and comes out with the frame that completes it.
+3. **The division among reads makes no difference** to what the server holds after a `data` command, or to whether it's over the quota.
+4. **A file is whole.** It has its label's size, and each byte is the first copy that came for that offset, counting from the last time that the file failed its CRC-32. That CRC is checked at run time for every file. A file whose bytes have all come is withheld only if it fails, and is otherwise finished once.
+5. **Just the missing bytes are asked for.** Every segment in your application's packets is used, and changes only the file with its label. A report lists each unfinished file once, with exactly the bytes that the server doesn't hold, as ranges that are in order and don't touch. A `want` makes its file known, and loses nothing.
+6. **Intact frames aren't overlooked.** An intact frame has an exact marker and a good check. An alignment that stops being healthy starts a hunt, whose bits are still there. An intact frame is passed over only if it lies between two good frames that are in step, with at most three frames' room between them. Or it may still be waiting for a hunt when the playback ends with a healthy alignment. In both cases rule 1 wins.
 
-Every file is checked against its CRC-32 before it's handed over.
+Frames are also proved to be your stream's own bits, at any position and in either polarity, and the headers of frames, packets and segments to be read as laid out above.
 
-The rest is only tested: that intact frames are found after slips, inversions and fades, that every intact packet comes out, that replays finish the files, and the protocol and its limits. The tests use two recorders of our own, and no real mission's data.
+### Where the proofs stop
+
+- A good frame is one that passes its CRC-16, as about one damaged frame in 65,536 does. That the CRC-16 is the right one is only tested, against Python's and a plain version.
+- A frame that's cut out of the stream cleanly shows only in its channel's count. If the counts still follow on, only the file's CRC-32 can catch it.
+- Each layer is proved a call at a time, and so are the hand-overs between layers. That a whole noisy playback costs just its damaged packets, and that replays finish the files, is only tested.
+- The proofs end at a report's lists. Its text, the order of its partial files and the counts on its `done` line are only tested, and so are reading commands, starting a new playback after `end`, the quota's sums and the other limits.
+- That nothing panics is only tested.
+
+The tests use two recorders of our own, and no real mission's data.
