@@ -71,6 +71,7 @@ pub proof fn division_is_ignored(receiver: Receiver, first: [u8], second: [u8]) 
 }
 
 fn Receiver.push(edit self, byte: u8) {
+  claim @synchronizer.stream() == (old @synchronizer).stream() + [byte]
   claim @peak_held() >= (old self).peak_held()
   claim last Synchronizer.push returned frames and Extractor.extract.calls.size == frames.size
   claim before Extractor.extract(_, frame, follows_gap) {

@@ -4,6 +4,9 @@ part of sync
 
 import cursor/bits { number_at }
 
+// All that has been pushed.
+pub spec fn Synchronizer.stream(self) -> [u8] { @window.stream }
+
 // The polarity of the marker at `position`, if at most three of its bits are wrong.
 spec fn Synchronizer.marker_in_stream(self, position: Int) -> Polarity? {
   errors = wrong_bits(@window.stream, position, 32)
