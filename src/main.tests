@@ -313,6 +313,32 @@ test "a caller may be silent for ten minutes" with scenarios {
   })
 }
 
+// This is more than the network holds, so the server has to wait for the caller to read it.
+const large_file: Text = digits.repeat(500)
+
+fn large_playback() -> List<u8> {
+  packets = recorder.file_packets(7, large_file, 0, large_file.size, apid: 9, segment_size: 50_000)
+  recorder.frames_of(packets, 82).flat_map(bytes => concat([recorder.marker, bytes]))
+}
+
+const large_report: Text = "file 7 100000 {crc.crc32(0, large_file).hex(8)}\n{large_file}\n"
+  + "done frames=1390 damaged=0 alignments=1 segments=2 malformed=0 corrupt=0\n"
+
+fn send_without_reading(connection: Str, bytes: [u8]) {
+  expect write_bytes(connection, bytes, 0s).bytes().is_empty()
+}
+
+test "a caller who waits two minutes to read a large file still gets it" with scenarios {
+  with_server(() => {
+    expect send("a", data_command(large_playback())) == ""
+    send_without_reading("a", "end\n")
+    wait(2m)
+    reply = send("a", "")
+    expect reply.size == large_report.size
+    expect reply == large_report
+  })
+}
+
 test "a shutdown doesn't wait for an idle caller" with scenarios {
   with_server(() => {
     expect send("a", "data 1\nx") == ""

@@ -38,22 +38,23 @@ pub fn packet(apid: Int, payload: [u8]) -> List<u8> {
   bytes
 }
 
-// Packets of up to 50 bytes of a file each, which cover it from `start` up to `end`.
+// Packets of up to `segment_size` bytes of a file each, which cover it from `start` up to `end`.
 pub fn file_packets(
   id: Int,
   contents: [u8],
   start: Int,
   end: Int,
   apid: Int = 100,
+  segment_size: Size = 50,
 ) -> List<List<u8>> {
   var packets = List<List<u8>>()
-  for offset in start..end by 50 {
+  for offset in start..end by segment_size {
     var payload = List<u8>()
     payload.put_be32(u32(id))
     payload.put_be32(u32(contents.size))
     payload.put_be32(crc.crc32(0, contents))
     payload.put_be32(u32(offset))
-    payload.extend(contents[offset..min(offset + 50, end)])
+    payload.extend(contents[offset..min(offset + segment_size, end)])
     packets.push(packet(apid, payload))
   }
 
