@@ -339,6 +339,25 @@ test "a caller who waits two minutes to read a large file still gets it" with sc
   })
 }
 
+test "a caller who is silent at any point has ten minutes, and no more" with scenarios {
+  // It stops before, inside or after each part of the conversation, and doesn't read meanwhile.
+  playback = large_playback()
+  parts = [concat(["data {playback.size}\n"]), playback, concat(["{each("report", "end")}\n"])]
+  stop = each(0..parts.size)
+  at = parts[..stop].sum(part => part.size) + each(0, 1, parts[stop].size)
+  conversation = parts.flatten()
+  silence = each(10m - 5s, 10m + 5s)
+  with_server(() => {
+    send_without_reading("a", conversation[..at])
+    wait(silence)
+    if silence < 10m {
+      expect send("a", conversation[at..]) == large_report
+    } else {
+      expect write_bytes("a", "", 1s).is_closed()
+    }
+  })
+}
+
 test "a shutdown doesn't wait for an idle caller" with scenarios {
   with_server(() => {
     expect send("a", "data 1\nx") == ""
