@@ -25,6 +25,7 @@
 - A file that lost all of its packets is listed only if the caller named it with `want`. Wanting an empty file finishes it.
 - Finished files are reported in the order that they were finished, and partial ones in the order that they were first seen.
 - Closing the connection isn't an `end`, and gets no report.
-- A caller may be silent for ten minutes, and a command's line may have 256 bytes.
+- A caller may be silent for ten minutes, even with a report unread. If that report is too large for the network's buffers, the caller is then reset with no message.
+- A command's line may have 256 bytes.
 - The quota counts the bytes held, plus 128 for each piece of an unfinished file, and 1,024 for each file that the connection has seen.
 - If the whole process runs short of memory, the connection that needs more is reset with no message.

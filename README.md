@@ -37,6 +37,8 @@ A report has these lines. Numbers are decimal, except that CRC is a file's CRC-3
 | `replay ID START END` | Play the file's bytes from START up to, but not including, END |
 | `done frames=3 damaged=1 alignments=2 segments=3 malformed=0 corrupt=0` | The last line. It counts this playback's good frames, frames that were due and bad, alignments gained, good and bad segments, and files that failed their CRC |
 
+Read each report before you send much more, since the server doesn't read while it waits to send.
+
 The server closes the connection after `error bad command`, `error over quota`, `error idle`, `error server full` or `error shutting down`.
 
 ## The playback

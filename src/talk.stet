@@ -8,10 +8,15 @@ import ./segment { Label }
 const max_line_size = 256
 const max_read_size = 16 << 10
 
+// How long a caller may go without sending, or without reading a reply. A live playback goes quiet
+// during a fade, and closing the connection forgets its files.
+const max_silence = 10m
+
 // `quota` is how many bytes of memory one caller's files may take.
 pub fn options(quota: Int) -> listener.Options {
   listener.Options {
-    idle_timeout: 10m,  // A live playback goes quiet during a fade.
+    idle_timeout: max_silence,
+    write_timeout: max_silence,
     shutdown_timeout: 4s,
     files_per_connection: 0,
     memory_per_connection: 1 << 20,
