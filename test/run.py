@@ -71,6 +71,30 @@ def check_long_hunt():
     assert caller.end()[:2] == ({1: b"found"}, {})
 
 
+def small_files(count):
+    return frames(each for i in range(count) for each in file_packets(i, b"x", [(0, 1)]))
+
+
+def best_seconds(caller, commands):
+    """The time for `commands` and the one report that they ask for, as the best of many tries."""
+    times = []
+    for _ in range(200):
+        started = time.perf_counter()
+        caller.socket.sendall(commands)
+        while not (line := caller.replies.readline()).startswith(b"done "):
+            assert line, "the server closed the connection"
+        times.append(time.perf_counter() - started)
+    return min(times)
+
+
+def check_report_after_many_files():
+    fresh, used = Caller(ADDRESS), Caller(ADDRESS)
+    used.send(small_files(500_000))
+    assert len(used.end()[0]) == 500_000
+    ratio = best_seconds(used, b"report\n") / best_seconds(fresh, b"report\n")
+    assert ratio < 10, f"an empty report takes {ratio:.0f} times as long"
+
+
 def check_full_server():
     """A caller who would exhaust the process's memory is reset, and the others carry on."""
     bystander = Caller(ADDRESS)
@@ -108,7 +132,13 @@ def main():
     check_bad_options()
     with running_server():
         check_port_in_use()
-        for check in [check_many_callers, check_large_file, check_many_ranges, check_long_hunt]:
+        for check in [
+            check_many_callers,
+            check_large_file,
+            check_many_ranges,
+            check_long_hunt,
+            check_report_after_many_files,
+        ]:
             started = time.monotonic()
             check()
             print(f"{check.__name__}: {time.monotonic() - started:.1f} s")
