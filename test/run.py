@@ -71,28 +71,68 @@ def check_long_hunt():
     assert caller.end()[:2] == ({1: b"found"}, {})
 
 
-def small_files(count):
-    return frames(each for i in range(count) for each in file_packets(i, b"x", [(0, 1)]))
+def small_files(ids):
+    return frames(each for i in ids for each in file_packets(i, b"x", [(0, 1)]))
 
 
-def best_seconds(caller, commands):
-    """The time for `commands` and the one report that they ask for, as the best of many tries."""
-    times = []
-    for _ in range(200):
-        started = time.perf_counter()
-        caller.socket.sendall(commands)
-        while not (line := caller.replies.readline()).startswith(b"done "):
-            assert line, "the server closed the connection"
-        times.append(time.perf_counter() - started)
-    return min(times)
+def seconds_to_answer(caller, commands):
+    started = time.perf_counter()
+    caller.socket.sendall(commands)
+    while not (line := caller.replies.readline()).startswith(b"done "):
+        assert line, "the server closed the connection"
+    return time.perf_counter() - started
 
 
-def check_report_after_many_files():
-    fresh, used = Caller(ADDRESS), Caller(ADDRESS)
-    used.send(small_files(500_000))
-    assert len(used.end()[0]) == 500_000
-    ratio = best_seconds(used, b"report\n") / best_seconds(fresh, b"report\n")
-    assert ratio < 10, f"an empty report takes {ratio:.0f} times as long"
+def callers_with_a_past():
+    """Yields callers who have each done much of one thing, and have nothing left to report."""
+    count = 500_000
+
+    caller = Caller(ADDRESS)
+    caller.send(small_files(range(count)))
+    assert len(caller.end()[0]) == count
+    yield "many files", caller
+
+    caller = Caller(ADDRESS)
+    for file_id in range(count):
+        caller.want(file_id, b"")
+    assert len(caller.end()[0]) == count
+    yield "many wants", caller
+
+    caller = Caller(ADDRESS)
+    scattered = [(at, at + 1) for first in (0, 1) for at in range(first, count, 2)]
+    caller.send(frames(file_packets(1, bytes(count), scattered)))
+    assert caller.end()[:2] == ({1: bytes(count)}, {})
+    yield "many pieces", caller
+
+    caller = Caller(ADDRESS)
+    caller.send([random.Random(4).randbytes(5 * MIB), *small_files([1] * count)])
+    seconds_to_answer(caller, b"report\n")
+    yield "a long playback", caller
+
+
+def command_for(kind, file_id):
+    """A command of this kind, which leads to one short report."""
+    playback = b"".join(small_files([file_id]))
+    return {
+        "report": b"report\n",
+        "want": b"want %d 0 0\nreport\n" % file_id,
+        "data": b"data %d\n%sreport\n" % (len(playback), playback),
+        "end": b"end\n",
+    }[kind]
+
+
+def check_past_costs_nothing():
+    """No command is slowed by work that's over. The best of many tries isn't moved by load."""
+    new_ids, slow = itertools.count(1 << 31), []
+    for past, used in callers_with_a_past():
+        fresh = Caller(ADDRESS)
+        for kind in ["report", "want", "data", "end"]:
+            commands = [command_for(kind, next(new_ids)) for _ in range(200)]
+            times = [[seconds_to_answer(who, each) for who in (used, fresh)] for each in commands]
+            used_best, fresh_best = map(min, zip(*times))
+            if used_best > 10 * fresh_best:
+                slow.append(f"{kind} after {past}: {used_best / fresh_best:.0f} times as long")
+    assert not slow, slow
 
 
 def check_full_server():
@@ -137,7 +177,7 @@ def main():
             check_large_file,
             check_many_ranges,
             check_long_hunt,
-            check_report_after_many_files,
+            check_past_costs_nothing,
         ]:
             started = time.monotonic()
             check()
