@@ -19,6 +19,7 @@ type Piece { offset: Size, bytes: List<u8> }
 
 // An unfinished file. `image` is the plain way to hold one: each of its bytes, or none so far.
 type Partial {
+  rank: Int,  // how many files were seen before it
   missing: Missing,
   pieces: List<Piece> = [],
   held: Int = 0,
@@ -33,10 +34,10 @@ type Partial {
   }
   claim every piece in @pieces { is_part_of(piece, @image) }
 
-fn Partial.new(size: Size) -> Partial {
+fn Partial.new(rank: Int, size: Size) -> Partial {
   claim result.image == blank_image(size)
 
-  Partial { missing: Missing(size), image: proof_only(blank_image(size)) }
+  Partial { rank, missing: Missing(size), image: proof_only(blank_image(size)) }
 }
 
 // Keeps the segment's bytes that haven't arrived before.
@@ -103,14 +104,14 @@ fn Partial.into_file(take self, label: Label) -> File? {
   if crc.crc32(0, contents) == label.checksum { File { label, contents } } else { none }
 }
 
-// A finished file is remembered, so that a replay that overlaps it doesn't start it again.
-type Progress = partial(Partial) | finished
-
 // `:corrupt` means that the whole file arrived and failed its checksum.
 pub type Outcome = accepted | corrupt
 
 pub type Assembler {
-  progress: Map<Label, Progress> = Map(),
+  partials: Map<Label, Partial> = Map(),
+  // A finished file is remembered, so that a replay that overlaps it doesn't start it again. There
+  // may be millions, so they're kept where a report doesn't go through them.
+  finished: Set<Label> = Set(),
   pub readonly uncollected: List<File> = [],
   held: Int = 0,  // the memory in pieces and in uncollected files
   // The most memory that has been in use. A quota is compared with this and not with what's in use
@@ -118,14 +119,14 @@ pub type Assembler {
   pub readonly peak_held: Int = 0,
 }
   // A file never stays unfinished with nothing to ask for.
-  claim every label, progress in @progress {
-    if progress is :partial(partial) {
-      partial.image.size == label.size and partial.image.has(none)
-    }
+  claim every label, partial in @partials {
+    partial.image.size == label.size and partial.image.has(none)
   }
+  // No file is both unfinished and finished.
+  claim every label, _ in @partials { not @finished.has(label) }
 
 pub fn Assembler.new() -> Assembler {
-  claim result.progress.is_empty() and result.uncollected.is_empty()
+  claim result.partials.is_empty() and result.finished.is_empty() and result.uncollected.is_empty()
 
   Assembler {}
 }
@@ -169,40 +170,45 @@ pub fn Assembler.add(edit self, segment: Segment) -> Outcome {
   // No other file is touched, and nor is one that's finished.
   claim every other: Label {
     if other != segment.label or (old self).is_finished(other) {
-      identical(@progress.get(other), (old @progress).get(other))
+      identical(@partials.get(other), (old @partials).get(other))
+        and @is_finished(other) == (old self).is_finished(other)
     }
   }
 
   claim @peak_held >= old @peak_held
 
   label = segment.label
-  if not @progress.has(label) { @progress[label] = :partial(Partial(label.size)) }
-  overhead = file_overhead * @progress.size
-
-  edit progress = @progress[label]
-  if edit progress is :partial(partial) {
-    @held -= partial.held
-    partial.add(segment)
-    @peak_held = max(@peak_held, overhead + @held + partial.held)
-    if not partial.missing.is_empty() {
-      @held += partial.held
-      return :accepted
-    }
-
-    // Nothing shows which of a corrupt file's bytes are wrong, so all of them are missing again.
-    file = replace(edit partial, Partial(label.size)).into_file(label) else return :corrupt
-    progress = :finished
-    @held += file.contents.size
-    @uncollected.push(file)
+  if @finished.has(label) { return :accepted }
+  if not @partials.has(label) {
+    rank = @partials.size + @finished.size
+    @partials[label] = Partial(rank, label.size)
   }
 
+  overhead = file_overhead * (@partials.size + @finished.size)
+
+  edit partial = @partials[label]
+  @held -= partial.held
+  partial.add(segment)
+  @peak_held = max(@peak_held, overhead + @held + partial.held)
+  if not partial.missing.is_empty() {
+    @held += partial.held
+    return :accepted
+  }
+
+  // Nothing shows which of a corrupt file's bytes are wrong, so all of them are missing again.
+  blank = Partial(partial.rank, label.size)
+  file = replace(edit partial, blank).into_file(label) else return :corrupt
+  @partials.swap_remove(label)
+  @finished.add(label)
+  @held += file.contents.size
+  @uncollected.push(file)
   :accepted
 }
 
 // Hands over the files that have been finished since the last call.
 pub fn Assembler.collect(edit self) -> List<File> {
   claim result == old @uncollected and @uncollected.is_empty()
-  claim identical(@progress, old @progress)
+  claim identical(@partials, old @partials) and identical(@finished, old @finished)
 
   @held -= @uncollected.sum(file => file.contents.size)
   replace(edit @uncollected, [])
@@ -212,8 +218,8 @@ pub fn Assembler.collect(edit self) -> List<File> {
 pub fn Assembler.replays(self) -> List<Replay> {
   claim @is_asked_for(result)
 
-  @progress.filter_map((label, progress) => match progress {
-    :partial(partial) => Replay { label, ranges: partial.missing.ranges() }
-    :finished => none
-  })
+  var replays =
+    @partials.map((label, partial) => Replay { label, ranges: partial.missing.ranges() })
+  replays.sort_by_int(replay => @partials[replay.label].rank)
+  replays
 }

@@ -61,6 +61,16 @@ test "a file that fails its checksum is withheld, and all of it is asked for" {
   expect assembler.collect_texts() == ["abcd"]
 }
 
+test "unfinished files stay in the order first seen, as others finish or turn out corrupt" {
+  var assembler = Assembler()
+  for id in 1..=5 { assembler.add_part(u32(6 - id), "ab", 0, 1) }
+  assembler.add_part(5, "ab", 1, 2)
+  assembler.add_part(3, "ab", 1, 2)
+  assembler.add_part(9, "ab", 0, 1)
+  expect assembler.add(Segment { label: label_of(4, "ab"), offset: 1, data: "X" }) == :corrupt
+  expect assembler.replays().map(replay => replay.label.id) == [4, 2, 1, 9]
+}
+
 test "an empty file is finished by its one segment" {
   var assembler = Assembler()
   assembler.add_part(1, "", 0, 0)

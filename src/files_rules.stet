@@ -34,36 +34,25 @@ spec fn is_image_of(image: [u8?], contents: [u8]) -> Bool {
 
 // What has arrived of a file that isn't finished.
 spec fn Assembler.image_of(self, label: Label) -> [u8?] {
-  if @progress.get(label) is some(:partial(partial)) {
-    partial.image
-  } else {
-    blank_image(label.size)
-  }
+  if @partials.get(label) is some(partial) { partial.image } else { blank_image(label.size) }
 }
 
 // Whether a segment of this file has come, and the file hasn't been finished.
-pub spec fn Assembler.is_partial(self, label: Label) -> Bool {
-  @progress.get(label) is some(:partial(_))
-}
+pub spec fn Assembler.is_partial(self, label: Label) -> Bool { @partials.has(label) }
 
-pub spec fn Assembler.is_finished(self, label: Label) -> Bool {
-  @progress.get(label) is some(:finished)
-}
+pub spec fn Assembler.is_finished(self, label: Label) -> Bool { @finished.has(label) }
 
 // Whether this byte of the file is missing. All of an unknown file is.
 pub spec fn Assembler.lacks(self, label: Label, at: Int) -> Bool {
-  match @progress.get(label) {
-    none => 0 <= at < label.size
-    some(:partial(partial)) => partial.missing.has(at)
-    some(:finished) => false
+  match @partials.get(label) {
+    some(partial) => partial.missing.has(at)
+    none => not @is_finished(label) and 0 <= at < label.size
   }
 }
 
 // Whether `replays` lists each unfinished file once, with just the bytes that it lacks.
 pub spec fn Assembler.is_asked_for(self, replays: [Replay]) -> Bool {
-  every label, _ in @progress {
-    not @is_partial(label) or replays.any(replay => replay.label == label)
-  }
+  every label, _ in @partials { replays.any(replay => replay.label == label) }
     and every j, replay in replays {
       @is_partial(replay.label)
         and every i in 0..j { replays[i].label != replay.label }
