@@ -181,6 +181,11 @@ fn Synchronizer.step(edit self) -> Found? {
       or @hunt_from == old @hunt_from + 1 and not @has_intact_frame(old @hunt_from)
   }
 
+  // Only a healthy alignment may go past the hunt to the frame that's due.
+  claim if old @state is not :locked(_) and result is some(found) {
+    found.position == old @hunt_from
+  }
+
   match @state {
     :locked(alignment) => @check_due(alignment)
     :coasting(alignment) if @hunt_from == alignment.due => @check_due(alignment)
