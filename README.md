@@ -13,7 +13,7 @@ To see it work, have the demo orbiter play a file over a bad link, and replay wh
 |-|-|-|
 | `--frame-size` | 1115 | The bytes in a frame, without its marker: 11 to 2048 |
 | `--apid` | 100 | The application id of the packets that carry files |
-| `--quota-mib` | 1024 | The memory that one caller's unfinished and uncollected files may take. Finishing a file briefly takes its size again |
+| `--quota-mib` | 1024 | The memory that one caller's unfinished and uncollected files may take, with 1 KiB for every file that it has ever sent. Finishing a file briefly takes its size again |
 
 There's no sign-in or encryption, so listen only on a network that you trust.
 
@@ -62,12 +62,12 @@ At a confidence of 0, the alignment is lost. A hunt goes back to the last good f
 
 These hold for every input, in calls that don't panic. A panic would end only that connection. The numbers are those of the rules in NOTES.md.
 
-1. **Data can't break a healthy alignment.** What happens to it depends only on the marker and the frame that are due in your stream. A good frame there is kept, even if its marker is spoiled. The alignment stays healthy unless that frame is bad, and either has no marker or takes the last point. At `end` it stays healthy, and yields nothing more, if as much as has come of the next marker could be one.
+1. **Data can't break a healthy alignment.** What happens to it depends only on the marker and the frame that are due in your stream. A good frame there is kept. If its marker is spoiled, it's tried only in the polarity of the marker before. The alignment stays healthy unless that frame is bad, and either has no marker or takes the last point. At `end` it stays healthy, and yields nothing more, if as much as has come of the next marker could be one.
 2. **Fragments aren't joined across a missing frame.** A fragment is only ever continued by its channel's frame with the next count, and none outlasts a gap between good frames. Every frame that's found is cut into packets, in order. A packet starts where the pointer or the packet before it says, has the size in its header, and comes out with the frame that completes it.
 3. **The division among reads makes no difference** to what the server holds after a `data` command, or to whether it's over the quota.
 4. **A file is whole.** It has its label's size, and each byte is one that its segments brought for that offset. Its CRC-32 is checked at run time for every file. A file whose bytes have all come is withheld only if it fails, and is otherwise finished once.
-5. **Just the missing bytes are asked for.** Every segment in your application's packets reaches the file with its label, and no other. A report lists each unfinished file once, with exactly the bytes that the server doesn't hold, as ranges that are in order and don't touch. A `want` makes its file known, and loses nothing.
-6. **Intact frames aren't overlooked.** An intact frame has an exact marker and a good check. An alignment that stops being healthy starts a hunt, whose bits are still there. An intact frame is passed over only if it lies between two good frames that are in step, with at most three frames' room between them. Or it may still be waiting for a hunt when the playback ends with a healthy alignment. In both cases rule 1 wins.
+5. **Just the missing bytes are asked for.** Every segment in your application's packets reaches the file with its label, and no other. A report lists each unfinished file that the server knows of once, with exactly the bytes that the server doesn't hold, as ranges that are in order and don't touch. A file that lost all of its packets isn't known, and so isn't asked for, unless you `want` it. A `want` loses nothing.
+6. **Intact frames aren't overlooked, unless rule 1 wins.** An intact frame has an exact marker and a good check. Only a healthy alignment can hide one: by going on to a good frame that's due, with at most three bad ones in between, or by lasting until `end`. An alignment that stops being healthy starts a hunt, which goes back to the last good frame. An intact frame's packets can still be lost, since a gap drops every packet that spans it.
 
 Frames are also proved to be your stream's own bits, at any position and in either polarity, and the headers of frames, packets and segments to be read as laid out above.
 
@@ -77,6 +77,6 @@ Frames are also proved to be your stream's own bits, at any position and in eith
 - A frame that's cut out of the stream cleanly shows only in its channel's count. If the counts still follow on, only the file's CRC-32 can catch it.
 - Each layer is proved a call at a time, and so are the hand-overs between layers. That nothing else disturbs a layer between its calls is only tested. That a whole noisy playback costs just its damaged packets, and that replays finish the files, is too.
 - The proofs end at a report's lists. Its text, the order of its partial files and the counts on its `done` line are only tested, and so are reading commands, starting a new playback after `end`, the quota's sums and the other limits.
-- That nothing panics is only tested.
+- That nothing panics, and that commands don't slow down as a connection ages, are only tested.
 
 The tests use two recorders of our own, and no real mission's data.
