@@ -35,7 +35,9 @@ A report has these lines. Numbers are decimal, except that CRC is a file's CRC-3
 | `file ID SIZE CRC` | A newly finished file. Its SIZE bytes follow, and then a newline |
 | `partial ID SIZE CRC` | An unfinished file. Its `replay` lines follow, in order |
 | `replay ID START END` | Play the file's bytes from START up to, but not including, END |
-| `done frames=3 damaged=1 alignments=2 segments=3 malformed=0 corrupt=0` | The last line. It counts this playback's good frames, frames that were due and bad, alignments gained, good and bad segments, and files that failed their CRC |
+| `done frames=3 damaged=1 alignments=2 segments=3 malformed=0 corrupt=0 breaks=1` | The last line. It counts this playback's good frames, frames that were due and bad, alignments gained, good and bad segments, files that failed their CRC, and breaks |
+
+A break is a good frame whose count isn't one more than that of the last good frame on its channel. It warns that frames may be missing, and with them whole files that the report can't name. Channel 63 has no breaks. A loss before a channel's first good frame, or after its last, makes no break, so only `want` makes sure of a file.
 
 Read each report before you send much more, since the server doesn't read while it waits to send.
 

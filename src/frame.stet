@@ -10,7 +10,7 @@ const version = 1
 const count_modulus = 1 << 24
 
 // A frame with this channel or this pointer holds only filler.
-const idle_channel = 63
+pub const idle_channel = 63
 const idle_pointer = 0x7fe
 
 // This pointer says that all of the data continues an earlier packet.

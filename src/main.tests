@@ -4,15 +4,24 @@ import tasks
 import server/scenarios { checkpoint, send_sigterm, wait, write_bytes }
 import ./recorder
 
-fn with_server(scenario: fn()) {
+fn with_frame_size(size: Str, scenario: fn()) {
   scenarios.run(
     main,
     settings: [
-      "--listen", "127.0.0.1:8090", "--frame-size", "82", "--apid", "9", "--quota-mib", "1",
+      "--listen",
+      "127.0.0.1:8090",
+      "--frame-size",
+      size,
+      "--apid",
+      "9",
+      "--quota-mib",
+      "1",
     ],
     scenario,
   )
 }
+
+fn with_server(scenario: fn()) { with_frame_size("82", scenario) }
 
 // Sends bytes on the named connection, which stays open, and returns what arrives within a second.
 fn send(connection: Str, bytes: [u8]) -> Text {
@@ -36,9 +45,14 @@ fn slipped_playback() -> List<u8> {
 }
 
 const slipped_report: Text = "partial {label}\nreplay 7 50 100\n"
-  + "done frames=3 damaged=1 alignments=2 segments=3 malformed=0 corrupt=0\n"
+  + "done frames=3 damaged=1 alignments=2 segments=3 malformed=0 corrupt=0 breaks=1\n"
 
-const empty_report = "done frames=0 damaged=0 alignments=0 segments=0 malformed=0 corrupt=0\n"
+const empty_report =
+  "done frames=0 damaged=0 alignments=0 segments=0 malformed=0 corrupt=0 breaks=0\n"
+
+fn marked(frames: [List<u8>]) -> List<u8> {
+  frames.flat_map(bytes => concat([recorder.marker, bytes]))
+}
 
 fn data_command(playback: [u8]) -> List<u8> { concat(["data {playback.size}\n", playback]) }
 
@@ -51,7 +65,7 @@ test "a slip is answered with a range, and its replay with the file" with scenar
     expect play("a", slipped_playback()) == slipped_report
     expect play("a", recorder.to_bytes(played(50, 100)))
       == "file {label}\n{digits}\n"
-        + "done frames=1 damaged=0 alignments=1 segments=1 malformed=0 corrupt=0\n"
+        + "done frames=1 damaged=0 alignments=1 segments=1 malformed=0 corrupt=0 breaks=0\n"
     expect send("a", "end\n") == empty_report
   })
 }
@@ -73,10 +87,10 @@ test "a report partway through a frame doesn't disturb the playback" with scenar
     expect send("a", data_command(playback[..100])) == ""
     expect send("a", "report\n")
       == "partial {label}\nreplay 7 50 200\n"
-        + "done frames=1 damaged=0 alignments=1 segments=1 malformed=0 corrupt=0\n"
+        + "done frames=1 damaged=0 alignments=1 segments=1 malformed=0 corrupt=0 breaks=0\n"
     expect play("a", playback[100..])
       == "file {label}\n{digits}\n"
-        + "done frames=4 damaged=0 alignments=1 segments=4 malformed=0 corrupt=0\n"
+        + "done frames=4 damaged=0 alignments=1 segments=4 malformed=0 corrupt=0 breaks=0\n"
   })
 }
 
@@ -87,6 +101,73 @@ test "a wanted file is asked for even if none of it came" with scenarios {
 
     // Wanting it again loses nothing.
     expect send("a", "want {label}\nend\n") == "partial {label}\nreplay 7 50 100\n{empty_report}"
+  })
+}
+
+// A file whose bytes depend on its id.
+fn numbered_file(id: Int, size: Size) -> Text { "{id} ".repeat(size).first_bytes(size) }
+
+// How a report gives that file.
+fn handed_over(id: Int, size: Size) -> Text {
+  contents = numbered_file(id, size)
+  "file {id} {size} {crc.crc32(0, contents).hex(8)}\n{contents}\n"
+}
+
+// Frames of 1115 bytes that hold the files from 1 to `count`.
+fn numbered_frames(count: Int, size: Size, segment_size: Size = 1000) -> List<List<u8>> {
+  var packets = List<List<u8>>()
+  for id in 1..=count {
+    packets.append(recorder.file_packets(id, numbered_file(id, size), 0, size, 9, segment_size))
+  }
+
+  recorder.frames_of(packets, 1115)
+}
+
+fn filler(channel: Int, count: Int) -> List<u8> {
+  recorder.frame(channel, count, recorder.only_filler, List.filled(1105, u8(0)))
+}
+
+fn with_wrong_bit(take bytes: List<u8>) -> List<u8> {
+  bytes[500] ^= 1
+  bytes
+}
+
+test "a frame that's cut out cleanly, or damaged, is a break" with scenarios {
+  frames = numbered_frames(3, 1083, segment_size: 1083)
+  files = handed_over(1, 1083) + handed_over(3, 1083)
+  with_frame_size("1115", () => {
+    expect play("a", marked([frames[0], frames[2]]))
+      == "{files}done frames=2 damaged=0 alignments=1 segments=2 malformed=0 corrupt=0 breaks=1\n"
+    expect play("b", marked([frames[0], with_wrong_bit(frames[1]), frames[2]]))
+      == "{files}done frames=2 damaged=1 alignments=2 segments=2 malformed=0 corrupt=0 breaks=1\n"
+  })
+}
+
+test "damage between counts that follow on is no break" with scenarios {
+  frames = [
+    filler(1, 16_777_215),
+    filler(2, 40),
+    filler(63, 0),
+    with_wrong_bit(filler(63, 1)),
+    filler(63, 9),
+    filler(1, 0),
+    filler(2, 41),
+  ]
+  with_frame_size("1115", () => {
+    expect play("a", marked(frames))
+      == "done frames=6 damaged=1 alignments=1 segments=0 malformed=0 corrupt=0 breaks=0\n"
+  })
+}
+
+fn fillers(counts: [Int]) -> List<u8> { marked(counts.map(count => filler(1, count))) }
+
+test "breaks are counted across a report, and afresh after an end" with scenarios {
+  with_frame_size("1115", () => {
+    expect send("a", data_command(fillers([5, 6]))) == ""
+    expect send("a", "report\n").ends_with(" breaks=0\n")
+    expect play("a", fillers([6, 7, 100, 0, 1]))
+      == "done frames=7 damaged=0 alignments=1 segments=0 malformed=0 corrupt=0 breaks=3\n"
+    expect play("a", fillers([50])).ends_with(" breaks=0\n")
   })
 }
 
@@ -142,6 +223,7 @@ type Action =
   | send(Which, Offset, Length)
   | spoil(Which, Offset)
   | malformed
+  | count_from(Offset)
   | want(Which)
   | report
   | end
@@ -156,6 +238,9 @@ type Model {
   frames: Int = 0,
   malformed: Int = 0,
   corrupt: Int = 0,
+  breaks: Int = 0,
+  last_count: Int = 0,
+  count: Int = 0,  // of the recorder's next frame
 }
 
 fn label_of(which: Which) -> Text {
@@ -196,13 +281,17 @@ fn Model.report(edit self) -> Text {
   }
 
   text.add("done frames={@frames} damaged=0 alignments={min(@frames, 1)} ")
-  text + "segments={@frames - @malformed} malformed={@malformed} corrupt={@corrupt}\n"
+  text.add("segments={@frames - @malformed} malformed={@malformed} corrupt={@corrupt} ")
+  text + "breaks={@breaks}\n"
 }
 
 // Plays a packet in a frame of its own.
 fn Model.play(edit self, packet: List<u8>) {
+  if @frames > 0 and @count != @last_count + 1 { @breaks += 1 }
   @frames += 1
-  playback = recorder.to_bytes(recorder.stream(recorder.frames_of([packet], 82)))
+  @last_count = @count
+  playback = marked(recorder.frames_of([packet], 82, first_count: @count))
+  @count += 1
   expect send("a", data_command(playback)) == ""
 }
 
@@ -228,6 +317,7 @@ fn Model.perform(edit self, action: Action) {
       @malformed += 1
       @play(recorder.packet(9, "short"))
     }
+    :count_from(count) => @count = count
     :want(which) => {
       @add(which, 0, [])
       expect send("a", "want {label_of(which)}\n") == ""
@@ -238,6 +328,7 @@ fn Model.perform(edit self, action: Action) {
       @frames = 0
       @malformed = 0
       @corrupt = 0
+      @breaks = 0
     }
   }
 }
@@ -318,11 +409,11 @@ const large_file: Text = digits.repeat(500)
 
 fn large_playback() -> List<u8> {
   packets = recorder.file_packets(7, large_file, 0, large_file.size, apid: 9, segment_size: 50_000)
-  recorder.frames_of(packets, 82).flat_map(bytes => concat([recorder.marker, bytes]))
+  marked(recorder.frames_of(packets, 82))
 }
 
 const large_report: Text = "file 7 100000 {crc.crc32(0, large_file).hex(8)}\n{large_file}\n"
-  + "done frames=1390 damaged=0 alignments=1 segments=2 malformed=0 corrupt=0\n"
+  + "done frames=1390 damaged=0 alignments=1 segments=2 malformed=0 corrupt=0 breaks=0\n"
 
 fn send_without_reading(connection: Str, bytes: [u8]) {
   expect write_bytes(connection, bytes, 0s).bytes().is_empty()

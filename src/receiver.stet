@@ -1,5 +1,6 @@
 // Joins the layers that turn one caller's bits into files: frames, packets and segments. It uses no
 // port, so its answers depend on nothing but what it's given.
+import ./continuity { Continuity }
 import ./files { Assembler, File, Replay }
 import ./frame { Frame, FrameSize }
 import ./packets { Apid, Extractor }
@@ -19,6 +20,7 @@ pub data Report {
   replays: List<Replay>,
   sync_counts: sync.Counts,
   counts: Counts,
+  breaks: Int,
 }
 
 // Only the settings and the assembler last from one playback to the next.
@@ -26,6 +28,7 @@ pub type Receiver {
   settings: Settings,
   assembler: Assembler,
   synchronizer: Synchronizer,
+  continuity: Continuity = Continuity(),
   extractor: Extractor = Extractor(),
   counts: Counts = Counts {},
 }
@@ -111,6 +114,7 @@ fn Receiver.accept_frame(edit self, found: Found) {
       and any packet in ended { segment_in(packet, apid) == part }
   }
 
+  @continuity.add(found.frame)
   for packet in @extractor.extract(found.frame, found.follows_gap) {
     payload = packets.payload_for(packet, @settings.apid) else continue
     part = segment.parse(payload) else {
@@ -148,6 +152,7 @@ pub fn Receiver.report(edit self) -> Report {
     replays: @assembler.replays(),
     sync_counts: @synchronizer.counts,
     counts: @counts,
+    breaks: @continuity.breaks,
   }
 }
 
@@ -166,6 +171,7 @@ pub fn Receiver.end_playback(edit self) -> Report {
   for found in @synchronizer.finish() { @accept_frame(found) }
   report = @report()
   @synchronizer = Synchronizer(@settings.frame_size)
+  @continuity = Continuity()
   @extractor = Extractor()
   @counts = Counts {}
   report

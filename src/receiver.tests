@@ -94,6 +94,10 @@ test "exactly the damaged packets are asked for, and their replay finishes the f
   expect first.sync_counts.frames == is_damaged.count(is_hit => not is_hit)
   expect asked == lost_bytes(sent, is_damaged)
 
+  // Each run of good frames but the first starts with a break.
+  runs = is_damaged.chunks_by(is_hit => is_hit).count(run => not run[0])
+  expect first.breaks == runs - 1
+
   receiver.feed(clean_playback(resent))
   second = receiver.end_playback()
   expect second.replays.is_empty()
@@ -127,7 +131,9 @@ test "a last frame that a slip brought in early still finishes its file" {
   var receiver = Receiver(settings)
   receiver.feed(start[..150] + start[152..] + clean_playback(file_packets(2, "last", 0, 4)))
   expect receiver.report().files.is_empty()
-  expect receiver.end_playback().files.map(file => file.contents) == ["last".bytes]
+  report = receiver.end_playback()
+  expect report.files.map(file => file.contents) == ["last".bytes]
+  expect report.breaks == 1
 }
 
 test "files on two channels come through the smallest and the largest frames" {
@@ -190,4 +196,5 @@ test "fragments aren't joined across a gap in the stream, even if the counts fol
   report = receiver.end_playback()
   expect report.sync_counts.frames == 2
   expect report.counts == Counts {} and report.replays.is_empty()
+  expect report.breaks == 0
 }

@@ -133,7 +133,8 @@ fn summary(report: Report) -> Text {
 
   (found, used) = (report.sync_counts, report.counts)
   text.add("done frames={found.frames} damaged={found.damaged} alignments={found.alignments} ")
-  text.add("segments={used.segments} malformed={used.malformed} corrupt={used.corrupt}\n")
+  text.add("segments={used.segments} malformed={used.malformed} corrupt={used.corrupt} ")
+  text.add("breaks={report.breaks}\n")
   text
 }
 
