@@ -15,7 +15,7 @@ To see it work, have the demo orbiter play a file over a bad link, and replay wh
 | `--apid` | 100 | The application id of the packets that carry files |
 | `--quota-mib` | 1024 | The memory that one caller's unfinished and uncollected files may take, with 1 KiB for every file that it has ever sent. Finishing a file briefly takes its size again |
 
-There's no sign-in or encryption, so listen only on a network that you trust.
+There's no sign-in or encryption, so listen only on a network that you trust. Callers share the process's memory, so allow three quotas of it for each caller that's connected at once.
 
 ## The protocol
 
@@ -40,6 +40,8 @@ A report has these lines. Numbers are decimal, except that CRC is a file's CRC-3
 A break is a good frame whose count isn't one more than that of the last good frame on its channel. It warns that frames may be missing, and with them whole files that the report can't name. Channel 63 has no breaks. A loss before a channel's first good frame, or after its last, makes no break, so only `want` makes sure of a file.
 
 Read each report before you send much more, since the server doesn't read while it waits to send.
+
+The segment or `want` that takes a connection over its quota is the last that has any effect. From then on, playback and `want` are discarded in silence. The next `report` or `end` is answered with the finished files, and then `error over quota` in place of the other lines. So is an `end` whose last hunt goes over the quota.
 
 The server closes the connection after `error bad command`, `error over quota`, `error idle`, `error server full` or `error shutting down`.
 

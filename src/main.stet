@@ -30,7 +30,7 @@ fn main() {
     address.port,
     talk.options(quota),
     port => Console.line("listening on {address.line_with_port(port)}"),
-    connection => talk.handle_connection(edit connection, Settings { frame_size, apid }, quota),
+    connection => talk.handle_connection(edit connection, Settings { frame_size, apid, quota }),
     talk.send_goodbye,
   )
   if not has_listened { tasks.quit(1) }

@@ -175,7 +175,8 @@ test "a caller who goes over the quota is told so, and nobody else is affected" 
   with_server(() => {
     expect send("b", data_command(slipped_playback())) == ""
     expect send("a", List.filled_by(1024, id => "want {id} 1 0\n").join("")) == ""
-    reply = write_bytes("a", each(concat(["want {label}\n"]), data_command(slipped_playback())), 1s)
+    expect send("a", each(concat(["want {label}\n"]), data_command(slipped_playback()))) == ""
+    reply = write_bytes("a", each("report\n", "end\n"), 1s)
     expect reply.bytes() == "error over quota\n"
     expect reply.is_closed()
     expect send("b", "end\n") == slipped_report
@@ -192,12 +193,89 @@ test "going over the quota for a moment counts, wherever the reads end" with sce
   with_server(() => {
     wants = List.filled_by(1021, id => "want {id} 1 0\n").join("")
     expect send("a", "{wants}want 2 2 {crc.crc32(0, "xy").hex(8)}\n") == ""
-    var reply = ""
-    for part in command.chunks(size) {
-      if reply.is_empty() { reply = send("a", part) }
+    for part in command.chunks(size) { expect send("a", part) == "" }
+    expect send("a", "report\n")
+      == "file 1 8 {crc.crc32(0, "abcdefgh").hex(8)}\nabcdefgh\nerror over quota\n"
+  })
+}
+
+fn expect_refusal(connection: Str, command: Str, files: Str) {
+  reply = write_bytes(connection, command, 1s)
+  expect reply.bytes() == "{files}error over quota\n"
+  expect reply.is_closed()
+}
+
+fn all_handed_over(count: Int, size: Size) -> Text {
+  List.filled_by(count, i => handed_over(i + 1, size)).join("")
+}
+
+fn wants(count: Int) -> Text {
+  List.filled_by(count, i => "want {i + 1} 5 00000001\n").join("")
+}
+
+test "the finished files come before the quota's error, however the data is divided"
+    with scenarios {
+  playback = marked(numbered_frames(2000, 100))
+  commands = playback.chunks(each(playback.size, 7)).map(part => data_command(part)).flatten()
+  with_frame_size("1115", () => {
+    expect send("a", commands) == ""
+    expect_refusal("a", "report\n", all_handed_over(933, 100))
+  })
+}
+
+test "reports keep a long playback within the quota" with scenarios {
+  parts = numbered_frames(20, 100_000).chunks(400).map(frames => marked(frames))
+  with_frame_size("1115", () => {
+    var replies = ""
+    for part in parts {
+      replies.add(send("a", concat([data_command(part), "report\n"])))
     }
 
-    expect reply == "error over quota\n"
+    replies.add(send("a", "end\n"))
+    lines = replies.lines().filter(line => {
+      not ["partial ", "replay ", "done "].any(word => line.starts_with(word))
+    })
+
+    expect lines == all_handed_over(20, 100_000).lines()
+  })
+}
+
+test "playback is discarded once wants have gone over the quota" with scenarios {
+  with_frame_size("1115", () => {
+    expect send("a", concat([wants(1025), data_command(marked(numbered_frames(1, 100)))])) == ""
+    expect_refusal("a", "end\n", "")
+  })
+}
+
+test "a last hunt that goes over the quota is answered by its own end" with scenarios {
+  // The fourth frame is damaged and short, so only the last hunt finds the fifth, with its files.
+  frames =
+    [filler(2, 0), filler(2, 1), filler(2, 2), copy filler(2, 3)[2..]] + numbered_frames(5, 100)
+  with_frame_size("1115", () => {
+    expect send("a", concat([wants(1022), data_command(marked(frames))])) == ""
+    expect send("a", "report\n").ends_with(" segments=0 malformed=0 corrupt=0 breaks=0\n")
+    expect_refusal("a", "end\n", all_handed_over(2, 100))
+  })
+}
+
+test "a file that was handed over doesn't come again at the quota" with scenarios {
+  with_frame_size("1115", () => {
+    expect play("a", marked(numbered_frames(1, 100))).starts_with(handed_over(1, 100))
+    expect send("a", concat([data_command(marked(numbered_frames(2, 100))), wants(1025)])) == ""
+    expect_refusal("a", "end\n", handed_over(2, 100))
+  })
+}
+
+test "the other errors are the same over the quota" with scenarios {
+  with_server(() => {
+    for caller in ["a", "b", "c"] { expect send(caller, "want 1 0 0\n{wants(1025)}") == "" }
+    expect send("a", "want 1 0 5\n") == "error bad command\n"
+    wait(9m)
+    expect send("c", "data 1\nx") == ""
+    wait(2m)
+    expect send("b", "") == "error idle\n"
+    send_sigterm()
+    expect send("c", "") == "error shutting down\n"
   })
 }
 

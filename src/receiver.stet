@@ -7,7 +7,11 @@ import ./packets { Apid, Extractor }
 import ./segment { Label, Segment }
 import ./sync { Found, Synchronizer }
 
-pub data Settings { frame_size: FrameSize, apid: Apid }
+pub data Settings {
+  frame_size: FrameSize,
+  apid: Apid,
+  quota: Int,  // how many bytes of memory one caller's files may take
+}
 
 pub data Counts {
   segments: Int = 0,
@@ -21,6 +25,7 @@ pub data Report {
   sync_counts: sync.Counts,
   counts: Counts,
   breaks: Int,
+  is_over_quota: Bool,  // if so, the rest of the playback was ignored, and only `files` is of use
 }
 
 // Only the settings and the assembler last from one playback to the next.
@@ -43,8 +48,8 @@ pub fn Receiver.new(settings: Settings) -> Receiver {
 pub fn Receiver.feed(edit self, bytes: [u8]) {
   claim identical(after_bytes(old self, bytes), some(self))
 
-  // Going over a quota partway through a read still shows at its end.
-  claim @peak_held() >= (old self).peak_held()
+  // Nothing has any effect once the quota is passed, even later in the same read.
+  claim if (old self).is_over_quota() { identical(self, old self) }
 
   for at, byte in bytes {
     invariant identical(after_bytes(old self, bytes[..at]), some(self))
@@ -74,13 +79,19 @@ pub proof fn division_is_ignored(receiver: Receiver, first: [u8], second: [u8]) 
 }
 
 fn Receiver.push(edit self, byte: u8) {
-  claim @synchronizer.stream() == (old @synchronizer).stream() + [byte]
-  claim @peak_held() >= (old self).peak_held()
-  claim last Synchronizer.push returned frames and Extractor.extract.calls.size == frames.size
+  claim if (old self).is_over_quota() {
+    identical(self, old self)
+  } else {
+    @synchronizer.stream() == (old @synchronizer).stream() + [byte]
+      and last Synchronizer.push returned frames
+      and Extractor.extract.calls.size == frames.size
+  }
+
   claim before Extractor.extract(_, frame, follows_gap) {
     last Synchronizer.push returned frames and is_next_of(frames, frame, follows_gap)
   }
 
+  if @is_over_quota() { return }
   for found in @synchronizer.push(byte) { @accept_frame(found) }
 }
 
@@ -100,13 +111,15 @@ spec fn segment_in(packet: [u8], apid: Apid) -> Segment? {
 }
 
 fn Receiver.accept_frame(edit self, found: Found) {
-  claim @peak_held() >= (old self).peak_held()
+  claim if (old self).is_over_quota() { @is_over_quota() }
 
-  // The assembler is given every segment in the frame's packets, and no other.
+  // Within the quota, the assembler is given every segment in the frame's packets, and no other.
   spec apid = (old self).settings.apid
-  claim last Extractor.extract returned ended and every packet in ended {
-    segment_in(packet, apid) is not some(carried)
-      or any Assembler.add(_, part) returned _ { part == carried }
+  claim if not @is_over_quota() {
+    last Extractor.extract returned ended and every packet in ended {
+      segment_in(packet, apid) is not some(carried)
+        or any Assembler.add(_, part) returned _ { part == carried }
+    }
   }
 
   claim before Assembler.add(_, part) {
@@ -116,6 +129,7 @@ fn Receiver.accept_frame(edit self, found: Found) {
 
   @continuity.add(found.frame)
   for packet in @extractor.extract(found.frame, found.follows_gap) {
+    if @is_over_quota() { return }
     payload = packets.payload_for(packet, @settings.apid) else continue
     part = segment.parse(payload) else {
       @counts.malformed += 1
@@ -129,18 +143,24 @@ fn Receiver.accept_frame(edit self, found: Found) {
 
 // Makes a file known, so that it's asked for even if none of its packets arrive.
 pub fn Receiver.want(edit self, label: Label) {
-  claim @assembler.is_partial(label) or @assembler.is_finished(label)
+  claim if (old self).is_over_quota() {
+    identical(self, old self)
+  } else {
+    @assembler.is_partial(label) or @assembler.is_finished(label)
+  }
+
   claim every any_label: Label {
     every at: Int {
       @assembler.lacks(any_label, at) == (old @assembler).lacks(any_label, at)
     }
   }
 
+  if @is_over_quota() { return }
   _ = @assembler.add(Segment { label, offset: 0, data: [] })
 }
 
-// The most memory that this caller's files have taken, in bytes.
-pub fn Receiver.peak_held(self) -> Int { @assembler.peak_held }
+// Once this is true it stays true, and no later segment or `want` has any effect.
+pub fn Receiver.is_over_quota(self) -> Bool { @assembler.peak_held > @settings.quota }
 
 // Hands over the newly finished files, and says what's missing so far.
 pub fn Receiver.report(edit self) -> Report {
@@ -153,6 +173,7 @@ pub fn Receiver.report(edit self) -> Report {
     sync_counts: @synchronizer.counts,
     counts: @counts,
     breaks: @continuity.breaks,
+    is_over_quota: @is_over_quota(),
   }
 }
 

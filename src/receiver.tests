@@ -3,7 +3,7 @@
 import random { Rng }
 import ./recorder { file_packets, frames_of, invert, to_bits, to_bytes }
 
-const settings = Settings { frame_size: 64, apid: 100 }
+const settings = Settings { frame_size: 64, apid: 100, quota: 1 << 20 }
 const frame_room = 54
 
 fn clean_playback(sent: [List<u8>]) -> List<u8> { to_bytes(recorder.stream(frames_of(sent, 64))) }
@@ -197,4 +197,44 @@ test "fragments aren't joined across a gap in the stream, even if the counts fol
   expect report.sync_counts.frames == 2
   expect report.counts == Counts {} and report.replays.is_empty()
   expect report.breaks == 0
+}
+
+// Files 1 to `count`, of four bytes each. A frame holds two of them.
+fn tiny_files(count: Int) -> List<List<u8>> {
+  packets_of_all(List.filled(count + 1, concat(["tiny"])))[1..]
+}
+
+fn Report.file_ids(self) -> List<Int> { @files.map(file => Int(file.label.id)) }
+
+// What the quota has counted as the last of that many tiny files arrives.
+fn peak_for(count: Int) -> Int { count * (1024 + 4) + 128 }
+
+test "the segment that goes over the quota finishes its file, and the next in its frame doesn't" {
+  count = each(1..6)
+  is_full = each(false, true)  // Using all of the quota isn't going over it.
+  var receiver = Receiver(Settings { ..settings, quota: peak_for(count) - Int(not is_full) })
+  for part in clean_playback(tiny_files(9)).chunks(each(1, 7, 68, 1000)) { receiver.feed(part) }
+  receiver.want(Label { id: 99, size: 0, checksum: 0 })
+  report = if each(false, true) { receiver.report() } else { receiver.end_playback() }
+  expect report.is_over_quota
+  expect report.file_ids() == List.filled_by(count + Int(is_full), i => i + 1)
+}
+
+test "the want that goes over the quota finishes an empty file" {
+  var receiver = Receiver(Settings { ..settings, quota: 2 * 1024 })
+  for id in 1..=5 { receiver.want(Label { id: u32(id), size: 0, checksum: 0 }) }
+  report = receiver.report()
+  expect report.is_over_quota and report.file_ids() == [1, 2, 3]
+}
+
+test "a noisy playback gives the same files at the quota however it's divided" {
+  var rng = random.new(each(0..50))
+  (playback, _) = noisy_playback(tiny_files(60), edit rng)
+  count = 1 + rng.below(10)
+  var unlimited = Receiver(settings)
+  unlimited.feed(playback)
+  var limited = Receiver(Settings { ..settings, quota: peak_for(count) - 1 })
+  for part in playback.chunks(each(1, 7, 500, playback.size)) { limited.feed(part) }
+  report = limited.end_playback()
+  expect report.is_over_quota and report.files == unlimited.end_playback().files[..count]
 }

@@ -47,13 +47,13 @@ fn parse_label(id: Str, size: Str, checksum: Str) -> Label? {
   )
 }
 
-pub fn handle_connection(edit connection: listener.Connection, settings: Settings, quota: Int) {
-  run_commands(edit connection, settings, quota) catch OverQuota(_) {
+pub fn handle_connection(edit connection: listener.Connection, settings: Settings) {
+  run_commands(edit connection, settings) catch OverQuota(_) {
     connection.send("error over quota\n")
   }
 }
 
-fn run_commands(edit connection: listener.Connection, settings: Settings, quota: Int) {
+fn run_commands(edit connection: listener.Connection, settings: Settings) {
   var session = Receiver(settings)
   loop {
     connection.mark_idle()  // A shutdown doesn't wait for a connection that is between commands.
@@ -62,33 +62,21 @@ fn run_commands(edit connection: listener.Connection, settings: Settings, quota:
     // A bad line closes the connection, since the caller may be speaking some other protocol.
     command = parse_command(line) else return connection.send("error bad command\n")
     match command {
-      :data(size) => receive_playback(edit connection, edit session, size, quota)
-      :want(label) => {
-        session.want(label)
-        check_quota(session, quota)
-      }
+      :data(size) => receive_playback(edit connection, edit session, size)
+      :want(label) => session.want(label)
       :report => send_report(edit connection, session.report())
       :end => send_report(edit connection, session.end_playback())
     }
   }
 }
 
-fn receive_playback(
-  edit connection: listener.Connection,
-  edit session: Receiver,
-  size: Size,
-  quota: Int,
-) {
+fn receive_playback(edit connection: listener.Connection, edit session: Receiver, size: Size) {
   // Exactly `size` bytes are read, and their effect doesn't depend on how they were divided.
   spec start = (old connection.consumed).size
   claim if succeeds {
     connection.consumed.size == start + size
       and identical(receiver.after_bytes(old session, connection.consumed[start..]), some(session))
   }
-
-  // Nor does the quota's verdict, since the peak that it goes by never falls.
-  claim if succeeds { size == 0 or session.peak_held() <= quota }
-  claim if fails OverQuota(_) { session.peak_held() > quota }
 
   var left: Int = size
   while left > 0 {
@@ -102,15 +90,11 @@ fn receive_playback(
     bytes = connection.read_some(min(left, max_read_size))
     proof receiver.division_is_ignored(old session, earlier, bytes)
     session.feed(bytes)
-    check_quota(session, quota)
     left -= bytes.size
   }
 }
 
-fn check_quota(session: Receiver, quota: Int) {
-  if session.peak_held() > quota { fail OverQuota {} }
-}
-
+// A caller only hears of the quota here, since until it asks it may be sending and not reading.
 fn send_report(edit connection: listener.Connection, report: Report) {
   for file in report.files {
     connection.send("file {label_text(file.label)}\n")
@@ -118,6 +102,7 @@ fn send_report(edit connection: listener.Connection, report: Report) {
     connection.send("\n")
   }
 
+  if report.is_over_quota { fail OverQuota {} }
   connection.send(summary(report))
 }
 
