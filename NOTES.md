@@ -37,5 +37,6 @@ None.
 - The quota counts the bytes held, plus 128 for each piece of an unfinished file, and 1,024 for each file that the connection has seen.
 - The segment or `want` that goes over the quota is the last that has any effect, and may finish its file. The server then discards playback and ignores `want`, in silence.
 - The next `report` or `end` after that, or the `end` whose last hunt went over, gets the finished files and `error over quota`, and the connection closes. The error stands in for the rest of the report, so rules 5 and 7 don't apply: any file that wasn't handed over has to be played again.
+- After `error over quota` the server closes its own side, and discards what comes until the caller closes too or is silent for ten minutes. So sending a little more doesn't cut the files off.
 - A bad line, ten minutes of silence or a shutdown gets its own error and no files, even over the quota.
 - If the whole process runs short of memory, the connection that needs more is reset with no message.

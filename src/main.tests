@@ -527,6 +527,29 @@ test "a caller who is silent at any point has ten minutes, and no more" with sce
   })
 }
 
+test "a caller who is over the quota has ten minutes to read its files" with scenarios {
+  count = each(1, 10)  // The network holds one of these files, and not ten.
+  with_frame_size("1115", () => {
+    expect send("a", concat([data_command(marked(numbered_frames(count, 20_000))), wants(1025)]))
+      == ""
+    send_without_reading("a", "report\n")
+    wait(10m - 5s)
+    expect_refusal("a", "data 1\nxend\n", all_handed_over(count, 20_000))
+  })
+}
+
+test "a shutdown doesn't wait for a caller who has yet to read the quota's error" with scenarios {
+  with_server(() => {
+    send_without_reading("a", "{wants(1025)}end\n")
+    wait(1m)
+    since = checkpoint()
+    send_sigterm()
+    expect since.exit_codes() == [0]
+    expect checkpoint().at - since.at < 1000
+    expect_refusal("a", "", "")
+  })
+}
+
 test "a shutdown doesn't wait for an idle caller" with scenarios {
   with_server(() => {
     expect send("a", "data 1\nx") == ""

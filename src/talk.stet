@@ -50,6 +50,18 @@ fn parse_label(id: Str, size: Str, checksum: Str) -> Label? {
 pub fn handle_connection(edit connection: listener.Connection, settings: Settings) {
   run_commands(edit connection, settings) catch OverQuota(_) {
     connection.send("error over quota\n")
+    hang_up(edit connection)
+  }
+}
+
+// Closes our side, and waits for the caller to close its own. Anything that it sent to a fully
+// closed socket would reset the connection, and lose the files that were still on their way.
+fn hang_up(edit connection: listener.Connection) {
+  connection.flush()
+  Net.shutdown(connection.socket)
+  loop {
+    connection.mark_idle()
+    _ = connection.read_some(max_read_size) catch _ { return }  // However it ends, we've said all.
   }
 }
 

@@ -1,5 +1,6 @@
 #!/usr/bin/env python3
 """Checks the built server for what a simulation can't show: real sockets, size and load."""
+import binascii
 import concurrent.futures
 import contextlib
 import itertools
@@ -21,8 +22,9 @@ LARGEST_SEGMENT = 65520
 
 
 @contextlib.contextmanager
-def running_server(**settings):
-    server = subprocess.Popen(COMMAND, stdout=subprocess.PIPE, env=os.environ | settings)
+def running_server(*options, **settings):
+    command = [*COMMAND, *options]
+    server = subprocess.Popen(command, stdout=subprocess.PIPE, env=os.environ | settings)
     try:
         assert server.stdout.readline().startswith(b"listening on")
         yield
@@ -135,6 +137,45 @@ def check_past_costs_nothing():
     assert not slow, slow
 
 
+def numbered_files(count, size):
+    return {i: random.Random(i).randbytes(size) for i in range(1, count + 1)}
+
+
+def play_files(caller, files):
+    packets = (file_packets(i, contents, [(0, len(contents))]) for i, contents in files.items())
+    caller.send(frames(itertools.chain.from_iterable(packets)))
+
+
+def expect_refusal(caller, files):
+    """The rest of the conversation is these files and the quota's error."""
+    handed_over = b"".join(
+        b"file %d %d %08x\n%s\n" % (file_id, len(contents), binascii.crc32(contents), contents)
+        for file_id, contents in files.items()
+    )
+    assert caller.replies.read() == handed_over + b"error over quota\n"
+
+
+def check_files_at_quota():
+    caller = Caller(ADDRESS)
+    play_files(caller, numbered_files(100, 1_000_000))
+    caller.socket.sendall(b"end\n")
+    expect_refusal(caller, numbered_files(66, 1_000_000))
+
+
+def check_late_readers_at_quota():
+    """Sending a little more before reading doesn't lose what the system had yet to deliver."""
+    waiting = [(Caller(ADDRESS), numbered_files(count, 50_000)) for count in range(1, 20)]
+    for caller, files in waiting:
+        play_files(caller, files)
+        for file_id in range(1025):
+            caller.want(file_id, b"x")
+        caller.socket.sendall(b"report\n")
+    time.sleep(4)  # The listener closes a finished connection after 2 s of silence.
+    for caller, files in waiting:
+        caller.send([bytes(100)])
+        expect_refusal(caller, files)
+
+
 def check_full_server():
     """A caller who would exhaust the process's memory is reset, and the others carry on."""
     bystander = Caller(ADDRESS)
@@ -182,6 +223,10 @@ def main():
             started = time.monotonic()
             check()
             print(f"{check.__name__}: {time.monotonic() - started:.1f} s")
+    with running_server("--quota-mib=64"):
+        check_files_at_quota()
+    with running_server("--quota-mib=1"):
+        check_late_readers_at_quota()
     with running_server(STET_MEMORY="100M"):
         check_full_server()
         check_too_many_callers()
