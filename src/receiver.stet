@@ -54,12 +54,19 @@ pub fn Receiver.feed(edit self, bytes: [u8]) {
   for at, byte in bytes {
     invariant identical(after_bytes(old self, bytes[..at]), some(self))
 
+    if @is_over_quota() {
+      proof division_is_ignored(old self, bytes[..at], bytes[at..])
+      proof excess_is_ignored(self, bytes[at..])
+      return
+    }
+
     @push(byte)
   }
 }
 
-// `push`, in a form that a claim can call.
+// One step of `feed`, in a form that a claim can call.
 fn after_byte(receiver: Receiver, byte: u8) -> Receiver? {
+  if receiver.is_over_quota() { return receiver }
   var next = receiver
   next.push(byte)
   next
@@ -78,20 +85,18 @@ pub proof fn division_is_ignored(receiver: Receiver, first: [u8], second: [u8]) 
   }
 }
 
-fn Receiver.push(edit self, byte: u8) {
-  claim if (old self).is_over_quota() {
-    identical(self, old self)
-  } else {
-    @synchronizer.stream() == (old @synchronizer).stream() + [byte]
-      and last Synchronizer.push returned frames
-      and Extractor.extract.calls.size == frames.size
-  }
+proof fn excess_is_ignored(receiver: Receiver, bytes: [u8]) {
+  require receiver.is_over_quota()
+  claim identical(after_bytes(receiver, bytes), some(receiver))
+}
 
+fn Receiver.push(edit self, byte: u8) {
+  claim @synchronizer.stream() == (old @synchronizer).stream() + [byte]
+  claim last Synchronizer.push returned frames and Extractor.extract.calls.size == frames.size
   claim before Extractor.extract(_, frame, follows_gap) {
     last Synchronizer.push returned frames and is_next_of(frames, frame, follows_gap)
   }
 
-  if @is_over_quota() { return }
   for found in @synchronizer.push(byte) { @accept_frame(found) }
 }
 
