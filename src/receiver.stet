@@ -1,6 +1,6 @@
 // Joins the layers that turn one caller's bits into files: frames, packets and segments. It uses no
 // port, so its answers depend on nothing but what it's given.
-import ./continuity { Continuity }
+import ./continuity { Continuity, breaks_in }
 import ./files { Assembler, File, Replay }
 import ./frame { Frame, FrameSize }
 import ./packets { Apid, Extractor }
@@ -97,8 +97,19 @@ fn Receiver.push(edit self, byte: u8) {
     last Synchronizer.push returned frames and is_next_of(frames, frame, follows_gap)
   }
 
-  for found in @synchronizer.push(byte) { @accept_frame(found) }
+  claim last Synchronizer.push returned frames
+    and @continuity.frames == old @continuity.frames + frames_in(frames)
+
+  frames = @synchronizer.push(byte)
+  for done, found in frames {
+    invariant Extractor.extract.calls.size == done
+    invariant @continuity.frames == old @continuity.frames + frames_in(frames[..done])
+
+    @accept_frame(found)
+  }
 }
+
+spec fn frames_in(frames: [Found]) -> [Frame] { frames.map(found => found.frame) }
 
 // The extractor is given the frames that were found in order, and is told of each gap among them.
 spec fn is_next_of(frames: [Found], frame: Frame, follows_gap: Bool) -> Bool {
@@ -116,6 +127,7 @@ spec fn segment_in(packet: [u8], apid: Apid) -> Segment? {
 }
 
 fn Receiver.accept_frame(edit self, found: Found) {
+  claim @continuity.frames == old @continuity.frames + [found.frame]
   claim if (old self).is_over_quota() { @is_over_quota() }
 
   // Within the quota, the assembler is given every segment in the frame's packets, and no other.
@@ -133,7 +145,13 @@ fn Receiver.accept_frame(edit self, found: Found) {
   }
 
   @continuity.add(found.frame)
-  for packet in @extractor.extract(found.frame, found.follows_gap) {
+  ended = @extractor.extract(found.frame, found.follows_gap)
+  for done, packet in ended {
+    invariant every earlier in ended[..done] {
+      segment_in(earlier, apid) is not some(carried)
+        or any Assembler.add(_, part) returned _ { part == carried }
+    }
+
     if @is_over_quota() { return }
     payload = packets.payload_for(packet, @settings.apid) else continue
     part = segment.parse(payload) else {
@@ -171,6 +189,7 @@ pub fn Receiver.is_over_quota(self) -> Bool { @assembler.peak_held > @settings.q
 pub fn Receiver.report(edit self) -> Report {
   claim result.files == old @assembler.uncollected and @assembler.uncollected.is_empty()
   claim (old @assembler).is_asked_for(result.replays) and @assembler.is_asked_for(result.replays)
+  claim result.breaks == breaks_in(@continuity.frames) and identical(@continuity, old @continuity)
 
   Report {
     files: @assembler.collect(),
@@ -194,7 +213,18 @@ pub fn Receiver.end_playback(edit self) -> Report {
     last Synchronizer.finish returned frames and is_next_of(frames, frame, follows_gap)
   }
 
-  for found in @synchronizer.finish() { @accept_frame(found) }
+  claim last Synchronizer.finish returned frames
+    and result.breaks == breaks_in(old @continuity.frames + frames_in(frames))
+    and @continuity.frames.is_empty()
+
+  frames = @synchronizer.finish()
+  for done, found in frames {
+    invariant Extractor.extract.calls.size == done
+    invariant @continuity.frames == old @continuity.frames + frames_in(frames[..done])
+
+    @accept_frame(found)
+  }
+
   report = @report()
   @synchronizer = Synchronizer(@settings.frame_size)
   @continuity = Continuity()
