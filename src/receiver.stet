@@ -50,9 +50,11 @@ pub fn Receiver.feed(edit self, bytes: [u8]) {
 
   // Nothing has any effect once the quota is passed, even later in the same read.
   claim if (old self).is_over_quota() { identical(self, old self) }
+  claim has_kept_files(old self, self)
 
   for at, byte in bytes {
     invariant identical(after_bytes(old self, bytes[..at]), some(self))
+    invariant has_kept_files(old self, self)
 
     if @is_over_quota() {
       proof division_is_ignored(old self, bytes[..at], bytes[at..])
@@ -62,6 +64,11 @@ pub fn Receiver.feed(edit self, bytes: [u8]) {
 
     @push(byte)
   }
+}
+
+// No finished file that was waiting to be handed over has been lost, changed or moved.
+spec fn has_kept_files(before: Receiver, after: Receiver) -> Bool {
+  after.assembler.uncollected.starts_with(before.assembler.uncollected)
 }
 
 // One step of `feed`, in a form that a claim can call.
@@ -92,6 +99,7 @@ proof fn excess_is_ignored(receiver: Receiver, bytes: [u8]) {
 
 fn Receiver.push(edit self, byte: u8) {
   claim @synchronizer.stream() == (old @synchronizer).stream() + [byte]
+  claim has_kept_files(old self, self)
   claim last Synchronizer.push returned frames and Extractor.extract.calls.size == frames.size
   claim before Extractor.extract(_, frame, follows_gap) {
     last Synchronizer.push returned frames and is_next_of(frames, frame, follows_gap)
@@ -128,7 +136,11 @@ spec fn segment_in(packet: [u8], apid: Apid) -> Segment? {
 
 fn Receiver.accept_frame(edit self, found: Found) {
   claim @continuity.frames == old @continuity.frames + [found.frame]
-  claim if (old self).is_over_quota() { @is_over_quota() }
+  claim has_kept_files(old self, self)
+
+  // The segment that goes over the quota is the last that has any effect.
+  claim before Assembler.add(assembler, _) { assembler.peak_held <= (old self).settings.quota }
+  claim if (old self).is_over_quota() { @is_over_quota() and identical(@assembler, old @assembler) }
 
   // Within the quota, the assembler is given every segment in the frame's packets, and no other.
   spec apid = (old self).settings.apid
@@ -166,6 +178,7 @@ fn Receiver.accept_frame(edit self, found: Found) {
 
 // Makes a file known, so that it's asked for even if none of its packets arrive.
 pub fn Receiver.want(edit self, label: Label) {
+  claim has_kept_files(old self, self)
   claim if (old self).is_over_quota() {
     identical(self, old self)
   } else {
@@ -190,6 +203,7 @@ pub fn Receiver.report(edit self) -> Report {
   claim result.files == old @assembler.uncollected and @assembler.uncollected.is_empty()
   claim (old @assembler).is_asked_for(result.replays) and @assembler.is_asked_for(result.replays)
   claim result.breaks == breaks_in(@continuity.frames) and identical(@continuity, old @continuity)
+  claim result.is_over_quota == (old @assembler.peak_held > old @settings.quota)
 
   Report {
     files: @assembler.collect(),
@@ -204,6 +218,12 @@ pub fn Receiver.report(edit self) -> Report {
 // Ends the playback with a report. Later bytes are a new playback, which may finish the same files.
 pub fn Receiver.end_playback(edit self) -> Report {
   claim @assembler.is_asked_for(result.replays) and @assembler.uncollected.is_empty()
+  claim result.files.starts_with(old @assembler.uncollected)
+  claim result.is_over_quota == (@assembler.peak_held > old @settings.quota)
+  claim if (old self).is_over_quota() {
+    result.is_over_quota and result.files == old @assembler.uncollected
+  }
+
   claim Assembler.collect.calls.size == 1
     and last Assembler.collect returned files
     and result.files == files

@@ -108,6 +108,14 @@ fn receive_playback(edit connection: listener.Connection, edit session: Receiver
 
 // A caller only hears of the quota here, since until it asks it may be sending and not reading.
 fn send_report(edit connection: listener.Connection, report: Report) {
+  // The quota's error is given just when it's due, and only after every file has been sent.
+  claim if succeeds { not report.is_over_quota }
+  claim if fails OverQuota(_) {
+    report.is_over_quota and every file in report.files {
+      any listener.Connection.send(_, bytes) returned _ { bytes == file.contents }
+    }
+  }
+
   for file in report.files {
     connection.send("file {label_text(file.label)}\n")
     connection.send(file.contents)
