@@ -64,7 +64,7 @@ At a confidence of 0, the alignment is lost. A hunt goes back to the last good f
 
 ## What's proved
 
-These hold for every input, in calls that don't panic. A panic would end only that connection. The numbers are those of the rules in NOTES.md.
+These hold for every input, in calls that don't panic. A panic would end only that connection. The numbers are those of the rules in NOTES.md. Rules 5 to 7 are about the playback up to the point where a connection goes over its quota.
 
 1. **Data can't break a healthy alignment.** What happens to it depends only on the marker and the frame that are due in your stream. A good frame there is kept. If its marker is spoiled, it's tried only in the polarity of the marker before. The alignment stays healthy unless that frame is bad, and either has no marker or takes the last point. At `end` it stays healthy, and yields nothing more, if as much as has come of the next marker could be one.
 2. **Fragments aren't joined across a missing frame.** A fragment is only ever continued by its channel's frame with the next count, and none outlasts a gap between good frames. Every frame that's found is cut into packets, in order. A packet starts where the pointer or the packet before it says, has the size in its header, and comes out with the frame that completes it.
@@ -72,6 +72,9 @@ These hold for every input, in calls that don't panic. A panic would end only th
 4. **A file is whole.** It has its label's size, and each byte is one that its segments brought for that offset. Its CRC-32 is checked at run time for every file. A file whose bytes have all come is withheld only if it fails, and is otherwise finished once.
 5. **Just the missing bytes are asked for.** Every segment in your application's packets reaches the file with its label, and no other. A report lists each unfinished file that the server knows of once, with exactly the bytes that the server doesn't hold, as ranges that are in order and don't touch. A file that lost all of its packets isn't known, and so isn't asked for, unless you `want` it. A `want` loses nothing.
 6. **Intact frames aren't overlooked, unless rule 1 wins.** An intact frame has an exact marker and a good check. Only a healthy alignment can hide one: by going on to a good frame that's due, with at most three bad ones in between, or by lasting until `end`. An alignment that stops being healthy starts a hunt, which goes back to the last good frame. An intact frame's packets can still be lost, since a gap drops every packet that spans it.
+7. **Every break is counted, and nothing else is.** A report's number of breaks is just that of the good frames found since the last `end`. If it's 0, the counts run on one by one between any two good frames of a channel other than 63.
+8. **The quota costs no finished file.** No playback or `want` removes or changes a file that's waiting for you, and the next report has them all. No segment or `want` reaches a file once the quota has been passed. A report ends in the quota's error just when that has happened, and only after each of its files' bytes have been sent.
+9. **The files at the quota don't depend on the division.** Playback in two parts, be they reads or `data` commands, leaves the server just as it does in one, even if the quota is passed partway through.
 
 Frames are also proved to be your stream's own bits, at any position and in either polarity, and the headers of frames, packets and segments to be read as laid out above.
 
@@ -80,7 +83,7 @@ Frames are also proved to be your stream's own bits, at any position and in eith
 - A good frame is one that passes its CRC-16, as about one damaged frame in 65,536 does. That the CRC-16 is the right one is only tested, against Python's and a plain version.
 - A frame that's cut out of the stream cleanly shows only in its channel's count. If the counts still follow on, only the file's CRC-32 can catch it.
 - Each layer is proved a call at a time, and so are the hand-overs between layers. That nothing else disturbs a layer between its calls is only tested. That a whole noisy playback costs just its damaged packets, and that replays finish the files, is too.
-- The proofs end at a report's lists. Its text, the order of its partial files and the counts on its `done` line are only tested, and so are reading commands, starting a new playback after `end`, the quota's sums and the other limits.
+- The proofs say what's in a report's lists. Its text, the order of its partial files and the other counts on its `done` line are only tested, and so are reading commands, the rest of starting a new playback after `end`, the quota's sums and the other limits. So are the silence over the quota, the order in which files are sent, and that closing the connection doesn't cut them off.
 - That nothing panics, and that commands don't slow down as a connection ages, are only tested.
 
 The tests use two recorders of our own, and no real mission's data.
