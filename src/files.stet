@@ -89,6 +89,7 @@ fn Partial.into_file(take self, label: Label) -> File? {
   spec sorted = pieces
   prove every at in 0..image.size { sorted.count(piece => piece.has(at)) == 1 }
   for done, piece in take pieces {
+    // The bytes joined so far are the start of the file.
     invariant contents.size <= image.size and is_image_of(image[..contents.size], contents)
 
     // The pieces so far hold just the joined bytes, so the next starts where they end.

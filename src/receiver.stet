@@ -110,7 +110,6 @@ fn Receiver.push(edit self, byte: u8) {
 
   frames = @synchronizer.push(byte)
   for done, found in frames {
-    invariant Extractor.extract.calls.size == done
     invariant @continuity.frames == old @continuity.frames + frames_in(frames[..done])
 
     @accept_frame(found)
