@@ -13,15 +13,21 @@ None.
 7. If a channel's count doesn't follow on between two of its good frames, my report says so.
 8. Going over the quota never costs me a file that was finished, if I go on to ask for a report.
 9. The files that I get at the quota are the same however my stream is divided among reads and `data` commands.
+10. A block with at most 16 wrong bytes in each codeword is repaired to just the frame that was sent, even if its damage passes the CRC.
+11. A block that can't be repaired gives no byte to any file.
+
+Each of them holds with `--rs-depth`, `--randomized`, both or neither.
 
 ## Other rules
-- The layout in README.md is the recorder's. It has no randomizer or error-correcting code.
+- The layout in README.md is the recorder's. The server doesn't detect a randomizer or check bytes: the options say what every caller sends.
 - Nothing is saved, so unfinished files last only as long as their connection. For a replay on a later pass, the caller sends the first recording again, and then the replay.
 - The network is trusted. There's no sign-in, and the quota doesn't cap the number of callers. A caller sees only what it sent itself, but all share the process's memory.
 - Rule 1 wins over rule 6. If a slip leaves a marker in the data just where one is due, the old alignment holds for up to three more frames. Should the playback end or slip back in that time, those frames are lost and their bytes are asked for.
 - A playback that ends before the marker that's due, or partway through it, leaves the alignment healthy. A last hunt needs more than three wrong bits there, in either polarity.
 - A marker belongs to the frame behind it, so an inversion inside it may cost that frame.
 - Rule 2 wins over rule 6. Any gap between good frames drops the unfinished packet of every channel, since nobody knows whose frame was lost.
+- Rule 10 is about a block that's read where it lies, and in its own polarity. The markers decide both, and have no check bytes.
+- A slip near a block's end may be repaired like any other damage. The next marker still isn't where it's due, so that counts as a damaged frame and a gap.
 - A break is a good frame whose count isn't one more than that of the last good frame on its channel in this playback, whatever lay between them. 0 follows on from 16,777,215. A channel's first good frame is no break, and channel 63 never has one. A filler frame on another channel counts like any other.
 - A packet whose length disagrees with the next pointer is dropped. A frame whose pointer is outside its data is bad.
 - The spacecraft's id is ignored, and so are other applications' packets.
