@@ -1,4 +1,4 @@
-// slipbits --listen HOST:PORT [--frame-size BYTES] [--apid N] [--quota-mib N]
+// slipbits --listen HOST:PORT [--frame-size BYTES] [--randomized] [--apid N] [--quota-mib N]
 //
 // Recovers files from a recorder's raw playback, and says which byte ranges to play again.
 // README.md describes the protocol and the playback's layout.
@@ -7,6 +7,7 @@ import cli
 import net
 import tasks
 import server/listener
+import ./block { Layout }
 import ./frame { FrameSize }
 import ./packets { Apid }
 import ./receiver { Settings }
@@ -17,20 +18,23 @@ type Mebibytes = Int where 1 <= it <= 1 << 20
 data Options is cli.Cli {
   listen: net.Address,           // where callers connect
   frame_size: FrameSize = 1115,  // the bytes in a frame, without its marker
+  randomized: Bool,              // the bytes between markers are randomized
   apid: Apid = 100,              // the application id of the packets that carry files
   quota_mib: Mebibytes = 1024,   // the memory that one caller's files may take
 }
 
 // The exit code is 2 for a bad option, and 1 for any other failure.
 fn main() {
-  Options { listen: address, frame_size, apid, quota_mib } = cli.read<Options>("slipbits")
+  Options { listen: address, frame_size, randomized, apid, quota_mib } =
+    cli.read<Options>("slipbits")
+  layout = Layout { frame_size, is_randomized: randomized }
   quota = quota_mib << 20
   has_listened = listener.serve(
     address.host,
     address.port,
     talk.options(quota),
     port => Console.line("listening on {address.line_with_port(port)}"),
-    connection => talk.handle_connection(edit connection, Settings { frame_size, apid, quota }),
+    connection => talk.handle_connection(edit connection, Settings { layout, apid, quota }),
     talk.send_goodbye,
   )
   if not has_listened { tasks.quit(1) }

@@ -1,24 +1,17 @@
 // These tests run the real main on a simulated network and clock.
+import codec
 import crc
 import tasks
 import server/scenarios { checkpoint, send_sigterm, wait, write_bytes }
 import ./recorder
 
+fn with_options(options: Str, scenario: fn()) {
+  settings: List<Text> = "--listen 127.0.0.1:8090 {options}".words().map(word => copy word)
+  scenarios.run(main, settings: settings, scenario)
+}
+
 fn with_frame_size(size: Str, scenario: fn()) {
-  scenarios.run(
-    main,
-    settings: [
-      "--listen",
-      "127.0.0.1:8090",
-      "--frame-size",
-      size,
-      "--apid",
-      "9",
-      "--quota-mib",
-      "1",
-    ],
-    scenario,
-  )
+  with_options("--frame-size {size} --apid 9 --quota-mib 1", scenario)
 }
 
 fn with_server(scenario: fn()) { with_frame_size("82", scenario) }
@@ -168,6 +161,24 @@ test "breaks are counted across a report, and afresh after an end" with scenario
     expect play("a", fillers([6, 7, 100, 0, 1]))
       == "done frames=7 damaged=0 alignments=1 segments=0 malformed=0 corrupt=0 breaks=3\n"
     expect play("a", fillers([50])).ends_with(" breaks=0\n")
+  })
+}
+
+// The owner's sample: a marker, a frame of 34 bytes and its 64 check bytes, randomized.
+const sample: List<u8> = codec.from_hex(
+  "1ACFFC1DBF490EC09A0D70BC8E4853ADA7A646CE5A907DCC32A067AD20BCF18894CD"
+    + "82D855952204667A8C920BAA962BB70D0DDF537DD24B31A88D4B27B2F35733355ABE"
+    + "5AA238DA64E037976A6B13959748B950B5F0AC359954F007F73B65913352296D41FD"
+) else panic("it's hex")
+
+const sample_report: Text = "file 7 2 d8932aac\nhi\n"
+  + "done frames=1 damaged=0 alignments=1 segments=1 malformed=0 corrupt=0 breaks=0"
+
+test "a randomized frame is read in either polarity, and only with the option" with scenarios {
+  mask: u8 = each(0, 0xff)
+  (option, reply) = each(("--randomized", "{sample_report}\n"), ("", "{empty_report}"))
+  with_options("--frame-size 34 {option}", () => {
+    expect play("a", sample[..38].map(byte => byte ^ mask)) == reply
   })
 }
 

@@ -1,14 +1,15 @@
 // Joins the layers that turn one caller's bits into files: frames, packets and segments. It uses no
 // port, so its answers depend on nothing but what it's given.
+import ./block { Layout }
 import ./continuity { Continuity, breaks_in }
 import ./files { Assembler, File, Replay }
-import ./frame { Frame, FrameSize }
+import ./frame { Frame }
 import ./packets { Apid, Extractor }
 import ./segment { Label, Segment }
 import ./sync { Found, Synchronizer }
 
 pub data Settings {
-  frame_size: FrameSize,
+  layout: Layout,
   apid: Apid,
   quota: Int,  // how many bytes of memory one caller's files may take
 }
@@ -40,7 +41,7 @@ pub type Receiver {
   claim @synchronizer.is_caught_up()
 
 pub fn Receiver.new(settings: Settings) -> Receiver {
-  Receiver { settings, assembler: Assembler(), synchronizer: Synchronizer(settings.frame_size) }
+  Receiver { settings, assembler: Assembler(), synchronizer: Synchronizer(settings.layout) }
 }
 
 // Takes the playback's next bytes. They go in one at a time, so that no layer can tell where one
@@ -245,7 +246,7 @@ pub fn Receiver.end_playback(edit self) -> Report {
   }
 
   report = @report()
-  @synchronizer = Synchronizer(@settings.frame_size)
+  @synchronizer = Synchronizer(@settings.layout)
   @continuity = Continuity()
   @extractor = Extractor()
   @counts = Counts {}

@@ -3,7 +3,7 @@
 import random { Rng }
 import ./recorder { file_packets, frames_of, invert, to_bits, to_bytes }
 
-const settings = Settings { frame_size: 64, apid: 100, quota: 1 << 20 }
+const settings = Settings { layout: Layout { frame_size: 64 }, apid: 100, quota: 1 << 20 }
 const frame_room = 54
 
 fn clean_playback(sent: [List<u8>]) -> List<u8> { to_bytes(recorder.stream(frames_of(sent, 64))) }
@@ -147,7 +147,7 @@ test "files on two channels come through the smallest and the largest frames" {
   var bits = [true, false, true] + recorder.stream(frames)
   invert(edit bits)
 
-  var receiver = Receiver(Settings { ..settings, frame_size })
+  var receiver = Receiver(Settings { ..settings, layout: Layout { frame_size } })
   receiver.feed(to_bytes(bits))
   expect receiver.end_playback().files.map(file => file.contents.utf8_lossy()) == originals
 }

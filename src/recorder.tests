@@ -87,6 +87,16 @@ pub fn frames_of(
   })
 }
 
+pub fn randomized(block: [u8]) -> List<u8> {
+  var bits = List.filled(8, true)
+  for i in 8..8 * block.size {
+    bits.push([1, 3, 5, 8].count(back => bits[i - back]) % 2 == 1)
+  }
+
+  sequence = to_bytes(bits)
+  List.filled_by(block.size, i => block[i] ^ sequence[i])
+}
+
 pub const marker: [u8] = [0x1a, 0xcf, 0xfc, 0x1d]
 
 // A stream is kept as one item for each bit, so that a test can easily damage it.

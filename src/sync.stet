@@ -1,8 +1,9 @@
-// Finds frames in a stream of bits that may slip or invert. Each frame comes after a marker, and a
-// frame's position is that of its marker's first bit.
+// Finds frames in a stream of bits that may slip or invert. Each frame comes in a block after a
+// marker, and a frame's position is that of its marker's first bit.
 part sync_rules
 
-import ./frame { Frame, FrameSize }
+import ./block { Layout }
+import ./frame { Frame }
 import ./window { Polarity, Window }
 
 const marker: u32 = 0x1acf_fc1d
@@ -44,7 +45,7 @@ pub data Counts {
 }
 
 pub type Synchronizer {
-  frame_size: FrameSize,
+  layout: Layout,
   window: Window = Window(),
   state: State = :hunting,
   // Where a hunt goes on from. While locked, this waits just past the start of the last good frame.
@@ -60,10 +61,10 @@ pub type Synchronizer {
     @last_frame_end is some(end) and @is_in_step(end, alignment.due, 4 - alignment.confidence)
   }
 
-pub fn Synchronizer.new(frame_size: FrameSize) -> Synchronizer {
+pub fn Synchronizer.new(layout: Layout) -> Synchronizer {
   claim result.is_caught_up()
 
-  Synchronizer { frame_size }
+  Synchronizer { layout }
 }
 
 // Takes the stream's next byte, and returns the frames that it lets us find.
@@ -105,13 +106,13 @@ pub fn Synchronizer.finish(edit self) -> List<Found> {
 }
 
 // The number of bits from one marker to the next.
-fn Synchronizer.period(self) -> Int { marker_bits + 8 * @frame_size }
+fn Synchronizer.period(self) -> Int { marker_bits + 8 * @layout.block_size() }
 
 fn Synchronizer.next_position(self) -> Int {
   if @state is :locked(alignment) { alignment.due } else { @hunt_from }
 }
 
-// Nothing is decided about a position until a whole frame has arrived there.
+// Nothing is decided about a position until a whole block has arrived there.
 fn Synchronizer.can_step(self) -> Bool { @next_position() + @period() <= @window.end() }
 
 fn Synchronizer.catch_up(edit self) -> List<Found> {
@@ -150,7 +151,7 @@ fn Synchronizer.step(edit self) -> Found? {
   // frame that uses up the last of its confidence.
   claim if old @state is :locked(before) and (old self).marker_at(before.due) is some(polarity) {
     is_good = (old self).frame_at(before.due, polarity) is not none
-    is_kept = @state is :locked(after) and after.due == before.due + 32 + 8 * @frame_size
+    is_kept = @state is :locked(after) and after.due == before.due + 32 + 8 * @layout.block_size()
     (result is not none) == is_good and is_kept == (is_good or before.confidence > 1)
   }
 
@@ -164,13 +165,13 @@ fn Synchronizer.step(edit self) -> Found? {
   claim if result is some(found) {
     found.follows_gap == (old @last_frame_end != found.position)
       and @last_frame_end is some(end)
-      and end == found.position + 32 + 8 * @frame_size
+      and end == found.position + 32 + 8 * @layout.block_size()
   } else {
     @last_frame_end == old @last_frame_end
   }
 
   // A position is passed only if no intact frame is there, or for a good frame that was due.
-  claim @window.stream == old @window.stream and @frame_size == old @frame_size
+  claim @window.stream == old @window.stream and @layout == old @layout
   claim if result is some(found) { @is_in_stream(found) }
   claim if result is some(found) {
     @hunt_from == found.position + 1
@@ -252,7 +253,7 @@ fn Synchronizer.lock_on(
 fn Synchronizer.frame_at(self, position: Int, polarity: Polarity) -> Frame? {
   claim result == @frame_in_stream(position, polarity)
 
-  frame.parse(@window.bytes_at(position + marker_bits, @frame_size, polarity))
+  block.read(@window.bytes_at(position + marker_bits, @layout.block_size(), polarity), @layout)
 }
 
 // The polarity of the marker at `position`, if the bits there are nearly a marker.

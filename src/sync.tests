@@ -14,7 +14,7 @@ fn Synchronizer.push_all(edit self, bits: [Bool]) -> List<Found> {
 }
 
 fn find(bits: [Bool]) -> (List<Found>, Counts) {
-  var synchronizer = Synchronizer(frame_size)
+  var synchronizer = Synchronizer(Layout { frame_size })
   var frames = synchronizer.push_all(bits)
   frames.append(synchronizer.finish())
   (frames, synchronizer.counts)
@@ -146,7 +146,7 @@ test "a spoiled marker is read in the polarity of the one before it" {
 }
 
 test "a long stream isn't kept, whether or not it has frames" {
-  var synchronizer = Synchronizer(frame_size)
+  var synchronizer = Synchronizer(Layout { frame_size })
   _ = synchronizer.push_all(each(numbered_stream(1000), to_bits("noise".repeat(9000))))
   expect synchronizer.window.end() - synchronizer.window.start < 8 * 17_000
 }

@@ -29,7 +29,10 @@ spec fn wrong_bits(stream: [u8], position: Int, count: Int) -> Int {
 
 // The frame behind the marker's place at `position`, if it's good.
 spec fn Synchronizer.frame_in_stream(self, position: Int, polarity: Polarity) -> Frame? {
-  frame.parse(window.bytes_in(@window.stream, position + 32, @frame_size, polarity))
+  block.read(
+    window.bytes_in(@window.stream, position + 32, @layout.block_size(), polarity),
+    @layout,
+  )
 }
 
 spec fn Synchronizer.is_in_stream(self, found: Found) -> Bool {
@@ -46,21 +49,21 @@ spec fn Synchronizer.has_intact_frame(self, position: Int) -> Bool {
 // Whether `position` is a whole number of frames after `end`, and at most `max_between` of them.
 spec fn Synchronizer.is_in_step(self, end: Int, position: Int, max_between: Int) -> Bool {
   any between in 0..4 {
-    between <= max_between and position == end + between * (32 + 8 * @frame_size)
+    between <= max_between and position == end + between * (32 + 8 * @layout.block_size())
   }
 }
 
 // Nothing is left to decide until more of the stream arrives.
 pub spec fn Synchronizer.is_caught_up(self) -> Bool {
   next = if @state is :locked(alignment) { alignment.due } else { @hunt_from }
-  8 * @window.stream.size < next + 32 + 8 * @frame_size
+  8 * @window.stream.size < next + 32 + 8 * @layout.block_size()
 }
 
 // What comes of a healthy alignment. `frames` were found, and `after` is what's left. All of it is
 // decided by the marker and the frame that are due, so a marker anywhere else has no effect.
 spec fn is_alignment_honored(healthy: Alignment, frames: [Found], after: Synchronizer) -> Bool {
   Alignment { due, confidence, .. } = healthy
-  end = due + 32 + 8 * after.frame_size
+  end = due + 32 + 8 * after.layout.block_size()
   seen = after.marker_in_stream(due)
   polarity = seen else healthy.polarity
   if 8 * after.window.stream.size < end {
@@ -88,7 +91,7 @@ spec fn has_hunted(frames: [Found], after: Synchronizer) -> Bool {
 spec fn Synchronizer.is_only_hunting(self) -> Bool {
   match @state {
     :hunting => true
-    :coasting(weak) => 8 * @window.stream.size < weak.due + 32 + 8 * @frame_size
+    :coasting(weak) => 8 * @window.stream.size < weak.due + 32 + 8 * @layout.block_size()
     :locked(_) => false
   }
 }
@@ -103,8 +106,8 @@ spec fn Synchronizer.is_locked_on(self, due: Int, polarity: Polarity, confidence
 // Each of `frames` follows a gap unless it starts just where the frame before it ended, even if an
 // earlier call found that one.
 spec fn are_gaps_marked(before: Synchronizer, frames: [Found], after: Synchronizer) -> Bool {
-  period = 32 + 8 * before.frame_size
-  after.frame_size == before.frame_size
+  period = 32 + 8 * before.layout.block_size()
+  after.layout == before.layout
     and every i, found in frames {
       found.follows_gap
         == if i == 0 {
@@ -127,7 +130,11 @@ spec fn is_none_overlooked(before: Synchronizer, frames: [Found], after: Synchro
     is_due = if i == 0 {
       before.last_frame_end is some(end) and before.is_in_step(end, found.position, 3)
     } else {
-      before.is_in_step(frames[i - 1].position + 32 + 8 * before.frame_size, found.position, 3)
+      before.is_in_step(
+        frames[i - 1].position + 32 + 8 * before.layout.block_size(),
+        found.position,
+        3,
+      )
     }
 
     is_due or after.is_barren(before.searched_to(frames[..i]), found.position)
