@@ -87,6 +87,56 @@ pub fn frames_of(
   })
 }
 
+// Multiplies two elements of the code's field, whose bits stand for α⁷ down to α⁰.
+pub fn product(a: u8, b: u8) -> u8 {
+  var sum: u8 = 0
+  for bit in reverse 0..8 {
+    sum = (sum <<% 1) ^ if sum >= 0x80 { 0x87 } else { 0 }
+    if ((b >> bit) & 1) == 1 { sum ^= a }
+  }
+
+  sum
+}
+
+// The byte that such an element is sent as.
+pub fn dual(element: u8) -> u8 {
+  var sum: u8 = 0
+  basis: [u8] = [0x8d, 0xef, 0xec, 0x86, 0xfa, 0x99, 0xaf, 0x7b]
+  for i, byte in basis {
+    if ((element >> (7 - i)) & 1) == 1 { sum ^= byte }
+  }
+
+  sum
+}
+
+const elements: Map<u8, u8> = Map.of_pairs(List.filled_by(256, i => (dual(u8(i)), u8(i))))
+
+// The polynomial that has the first `count` of the generator's roots.
+pub fn generator(count: Size) -> List<u8> {
+  var polynomial: List<u8> = [1]
+  for j in 112..112 + count {
+    var root: u8 = 1
+    for _ in 0..11 * j % 255 { root = product(root, 2) }
+    polynomial.push(0)
+    for i in reverse 1..polynomial.size { polynomial[i] ^= product(polynomial[i - 1], root) }
+  }
+
+  polynomial
+}
+
+const whole_generator: List<u8> = generator(32)
+
+// The message, and then its remainder by the generator.
+pub fn codeword(message: [u8]) -> List<u8> {
+  var rest = message.map(byte => elements[byte]) + List.filled(32, u8(0))
+  for at in 0..message.size {
+    factor = rest[at]
+    for i, coefficient in whole_generator { rest[at + i] ^= product(coefficient, factor) }
+  }
+
+  message + rest[message.size..].map(element => dual(element))
+}
+
 pub fn randomized(block: [u8]) -> List<u8> {
   var bits = List.filled(8, true)
   for i in 8..8 * block.size {
