@@ -147,6 +147,18 @@ pub fn randomized(block: [u8]) -> List<u8> {
   List.filled_by(block.size, i => block[i] ^ sequence[i])
 }
 
+// A frame and the check bytes of `depth` codewords. A depth of 0 adds none.
+pub fn block(frame_bytes: [u8], depth: Size, is_randomized: Bool = false) -> List<u8> {
+  var bytes = frame_bytes + List.filled(32 * depth, u8(0))
+  for first in 0..depth {
+    var message = List<u8>()
+    for at in first..frame_bytes.size by depth { message.push(frame_bytes[at]) }
+    for i, byte in codeword(message) { bytes[first + i * depth] = byte }
+  }
+
+  if is_randomized { randomized(bytes) } else { bytes }
+}
+
 pub const marker: [u8] = [0x1a, 0xcf, 0xfc, 0x1d]
 
 // A stream is kept as one item for each bit, so that a test can easily damage it.

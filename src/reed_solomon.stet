@@ -2,7 +2,7 @@
 // highest coefficient first. So the zeros that a short codeword begins with can be left out.
 import ./field { times }
 
-pub const max_size = 255
+pub const max_message_size = 223
 pub const check_size = 32
 const max_errors = 16
 
@@ -12,7 +12,7 @@ const first_root = 112
 
 // Returns the valid codeword that's within 16 bytes of `word`, if there is one.
 pub fn repair(word: [u8]) -> List<u8>? {
-  require word.size <= max_size
+  require word.size <= max_message_size + check_size
 
   syndromes = syndromes_of(word)
   if are_zero(syndromes) { return copy word }

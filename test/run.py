@@ -209,8 +209,24 @@ def check_bad_options():
         assert subprocess.run(COMMAND + [option], capture_output=True, timeout=10).returncode == 2
 
 
+def check_depth_options():
+    for options, culprit in [
+        ("--rs-depth 0", b"--rs-depth"),
+        ("--frame-size 900 --rs-depth 9", b"--rs-depth"),
+        ("--frame-size 35 --rs-depth 2", b"a multiple of 2"),
+        ("--frame-size 224 --rs-depth 1", b"at most 223"),
+        ("--rs-depth 1", b"at most 223"),
+    ]:
+        refusal = subprocess.run(COMMAND + options.split(), capture_output=True, timeout=10)
+        assert (refusal.returncode, refusal.stdout) == (2, b"") and culprit in refusal.stderr, refusal
+    for options in ["--frame-size 1784 --rs-depth 8", "--frame-size 11 --rs-depth 1"]:
+        with running_server(*options.split()):
+            assert Caller(ADDRESS).end()[:2] == ({}, {})
+
+
 def main():
     check_bad_options()
+    check_depth_options()
     with running_server():
         check_port_in_use()
         for check in [
