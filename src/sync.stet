@@ -9,7 +9,7 @@ import ./window { Polarity, Window }
 const marker: u32 = 0x1acf_fc1d
 const marker_bits = 32
 
-// How many bits may be wrong in a marker that's where one is due. A hunt needs an exact marker.
+// How many bits may be wrong in a marker. Without check bytes, a hunt needs an exact one.
 const max_marker_errors = 3
 
 // An alignment gains a point for each good frame, and loses one for each bad frame.
@@ -205,7 +205,12 @@ fn Synchronizer.hunt(edit self) -> Found? {
 
   position = @hunt_from
   @hunt_from += 1
-  polarity = try marker_polarity(@window.word_at(position), 0)
+  polarity = try if @layout.depth is none {
+    marker_polarity(@window.word_at(position), 0)
+  } else {
+    @marker_at(position)
+  }
+
   good_frame = try @frame_at(position, polarity)
   @counts.alignments += 1
   @lock_on(good_frame, position, polarity, 1)

@@ -13,14 +13,16 @@ fn Synchronizer.push_all(edit self, bits: [Bool]) -> List<Found> {
   frames
 }
 
-fn find(bits: [Bool]) -> (List<Found>, Counts) {
-  var synchronizer = Synchronizer(Layout { frame_size })
+fn find(bits: [Bool], layout: Layout = Layout { frame_size }) -> (List<Found>, Counts) {
+  var synchronizer = Synchronizer(layout)
   var frames = synchronizer.push_all(bits)
   frames.append(synchronizer.finish())
   (frames, synchronizer.counts)
 }
 
-fn numbers_found(bits: [Bool]) -> List<Int> { find(bits).0.map(found => Int(found.frame.count)) }
+fn numbers_found(bits: [Bool], layout: Layout = Layout { frame_size }) -> List<Int> {
+  find(bits, layout).0.map(found => Int(found.frame.count))
+}
 
 test "finds every frame, from any bit and in either polarity" {
   lead = each(0..17)
@@ -149,4 +151,61 @@ test "a long stream isn't kept, whether or not it has frames" {
   var synchronizer = Synchronizer(Layout { frame_size })
   _ = synchronizer.push_all(each(numbered_stream(1000), to_bits("noise".repeat(9000))))
   expect synchronizer.window.end() - synchronizer.window.start < 8 * 17_000
+}
+
+const coded = Layout { frame_size, depth: 2 }
+const coded_period = period + 8 * 64
+
+fn blocks_for(layout: Layout, count: Size) -> List<Bool> {
+  recorder.stream(List.filled_by(count, i => {
+    bytes = recorder.frame(1, i, 0, recorder.marker.repeat(8)[..30])
+    recorder.block(bytes, layout.depth else 0, layout.is_randomized)
+  }))
+}
+
+test "a hunt accepts three wrong bits in a marker just when there are check bytes" {
+  layout = Layout { frame_size, depth: each(none, some(2)), is_randomized: each(false, true) }
+  errors = each(0..6)
+  var bits = [true] + blocks_for(layout, 3)
+  invert(edit bits[1..1 + errors])
+  if each(false, true) { invert(edit bits) }
+  is_accepted = errors <= if layout.depth is none { 0 } else { 3 }
+  expect numbers_found(bits, layout) == if is_accepted { [0, 1, 2][..] } else { [1, 2][..] }
+}
+
+test "nothing is decided until the last check byte has come" {
+  bits = blocks_for(coded, 2)
+  expect find(bits[..coded_period - 8], coded).1 == Counts {}
+  expect find(bits[..2 * coded_period - 8], coded).1 == Counts { frames: 1, alignments: 1 }
+  expect find(bits, coded).0.map(found => found.follows_gap) == [true, false]
+}
+
+test "repaired frames earn confidence" {
+  good = each(1..6)
+  bad = each(1..5)
+  var bits = blocks_for(coded, good + bad + 1)
+  for i in 0..good { invert(edit bits[i * coded_period + 32..][..100]) }
+  bits[good * coded_period..(good + bad) * coded_period + 32].fill(true)
+  expect numbers_found(bits, coded).has(good + bad) == (bad < min(good, 4))
+}
+
+test "a slip that's repaired costs no frame, but leaves a gap" {
+  bits = blocks_for(coded, 4)
+  hit = each(0..3)
+  at = (hit + 1) * coded_period - 100
+  (frames, counts) = find(bits[..at] + bits[at + each(-64, -3, 3, 64)..], coded)
+  expect frames.map(found => found.frame.count) == [0, 1, 2, 3]
+  expect frames[hit + 1].follows_gap and counts.alignments == 2
+}
+
+// A full codeword that's rotated or inverted is another codeword, so only the frame's checks
+// object.
+test "a block that's read whole bytes out of place, or upside down, is bad" {
+  layout = Layout { frame_size: 223, depth: 1, is_randomized: each(false, true) }
+  var blocks = List.filled_by(4, i => {
+    recorder.block(recorder.frame(1, i, 0, "x".repeat(213)), 1, layout.is_randomized)
+  })
+
+  blocks[2] = each(copy blocks[2][3..], [0, 0, 0] + blocks[2], blocks[2].map(byte => ~byte))
+  expect numbers_found(recorder.stream(blocks), layout) == [0, 1, 3]
 }

@@ -39,8 +39,14 @@ spec fn Synchronizer.is_in_stream(self, found: Found) -> Bool {
   any polarity: Polarity { @frame_in_stream(found.position, polarity) == found.frame }
 }
 
-// Whether an exact marker is at `position`, upright or inverted, with a good frame behind it.
+// Whether a marker is at `position`, upright or inverted, with a good frame behind it. Without
+// check bytes, the marker has to be exact.
 spec fn Synchronizer.has_intact_frame(self, position: Int) -> Bool {
+  if @layout.depth is not none {
+    polarity = @marker_in_stream(position) else return false
+    return @frame_in_stream(position, polarity) is not none
+  }
+
   word = number_at(@window.stream, position, 32)
   (word == 0x1acf_fc1d and @frame_in_stream(position, :upright) is not none)
     or (word == 0xe530_03e2 and @frame_in_stream(position, :inverted) is not none)
