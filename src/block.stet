@@ -18,16 +18,30 @@ pub fn fits(frame_size: FrameSize, depth: Depth) -> Bool {
 
 pub fn Layout.block_size(self) -> Size { @frame_size + reed_solomon.check_size * (@depth else 0) }
 
+pub data Reading {
+  frame: Frame,
+  corrected: Size,  // how many of the block's bytes were changed
+}
+
 // Returns the block's frame, if it's good. Any inversion has been undone.
-pub fn read(take bytes: List<u8>, layout: Layout) -> Frame? {
+pub fn read(take bytes: List<u8>, layout: Layout) -> Reading? {
   require bytes.size == layout.block_size()
 
   if layout.is_randomized { randomizer.undo(edit bytes) }
-  depth = layout.depth else return frame.parse(bytes)
+  depth = layout.depth else return Reading { frame: try frame.parse(bytes), corrected: 0 }
 
   // The CRC comes last, since damage may pass it.
   repaired = try repair(bytes, depth)
-  frame.parse(repaired[..layout.frame_size])
+  Reading {
+    frame: try frame.parse(repaired[..layout.frame_size]),
+    corrected: count_changes(bytes, repaired),
+  }
+}
+
+fn count_changes(before: [u8], after: [u8]) -> Size {
+  var count = 0
+  for at, byte in before { count += Int(byte != after[at]) }
+  count
 }
 
 // Returns none unless every codeword can be repaired.

@@ -9,14 +9,15 @@ test "a block is repaired just when no codeword has more than 16 wrong bytes" {
   var rng = random.new(frame_size)
   sent = recorder.frame(1, 0, 0, rng.bytes(frame_size - 10))
   var bytes = recorder.block(sent, depth, is_randomized)
-  expect read(bytes, layout)?.data == sent[8..frame_size - 2]
+  good = frame.parse(sent) else panic("the recorder's frames are good")
+  expect read(bytes, layout) == Reading { frame: good, corrected: 0 }
 
   places = List.filled_by(depth, _ => rng.sample(List.filled_by(bytes.size / depth, i => i), 17))
   for first, indexes in places {
     for i in indexes[..16] { bytes[first + i * depth] ^= u8(1 + rng.below(255)) }
   }
 
-  expect read(bytes, layout) == frame.parse(sent)
+  expect read(bytes, layout) == Reading { frame: good, corrected: 16 * depth }
 
   for first, indexes in places {
     var worse = copy bytes
@@ -32,7 +33,7 @@ test "damage that passes the CRC is repaired" {
   var bytes = recorder.block(plain_frame, 2)
   for i, error in [u8(0x01), 0x10, 0x21] { bytes[20 + i] ^= error }
   expect frame.parse(bytes[..50]) is not none
-  expect read(bytes, two_deep)?.data == "x".repeat(40).bytes
+  expect read(bytes, two_deep)?.frame.data == "x".repeat(40).bytes
 }
 
 test "a whole frame is bad if its check bytes are beyond repair" {

@@ -182,6 +182,105 @@ test "a randomized frame is read in either polarity, and only with the option" w
   })
 }
 
+test "the owner's sample is read, inverted or damaged, but not cut short" with scenarios {
+  var damaged = copy sample
+  damaged[4..36].fill(0)
+  with_options("--frame-size 34 --rs-depth 2 --randomized", () => {
+    expect play("a", sample) == "{sample_report} repaired=0 corrected=0\n"
+    expect play("b", sample.map(byte => ~byte)) == "{sample_report} repaired=0 corrected=0\n"
+    expect play("c", damaged) == "{sample_report} repaired=1 corrected=32\n"
+    expect play("d", sample[..101]) == "{empty_report.trim()} repaired=0 corrected=0\n"
+  })
+}
+
+fn with_check_bytes(scenario: fn()) {
+  with_options("--rs-depth 5 --randomized --apid 9 --quota-mib 1", scenario)
+}
+
+fn blocks_of(frames: [List<u8>]) -> List<List<u8>> {
+  frames.map(bytes => recorder.block(bytes, 5, is_randomized: true))
+}
+
+// Files 1 to 3, in a frame each.
+fn three_frames() -> List<List<u8>> { numbered_frames(3, 1083, segment_size: 1083) }
+
+fn with_inverted(take bytes: List<u8>, start: Int, end: Int, step: Int = 1) -> List<u8> {
+  for at in start..end by step { bytes[at] ^= 0xff }
+  bytes
+}
+
+fn all_three(repairs: Str) -> Text {
+  all_handed_over(3, 1083)
+    + "done frames=3 damaged=0 alignments=1 segments=3 malformed=0 corrupt=0 breaks=0 {repairs}\n"
+}
+
+fn without_second(repairs: Str = "repaired=0 corrected=0") -> Text {
+  handed_over(1, 1083)
+    + handed_over(3, 1083)
+    + "done frames=2 damaged=1 alignments=2 segments=2 malformed=0 corrupt=0 breaks=1 {repairs}\n"
+}
+
+test "a burst of 80 bytes is repaired, and one of 81 costs its frame" with scenarios {
+  [first, second, third] = blocks_of(three_frames()) else panic("there are three")
+  with_check_bytes(() => {
+    expect play("a", marked([first, with_inverted(second, 100, 180), third]))
+      == all_three("repaired=1 corrected=80")
+    expect play("b", marked([first, with_inverted(second, 100, 181), third])) == without_second()
+  })
+}
+
+test "a frame needs both its codewords and its CRC" with scenarios {
+  [first, second, third] = blocks_of(three_frames()) else panic("there are three")
+  var unnoticed = copy second
+  for i, error in [u8(0x01), 0x10, 0x21] { unnoticed[100 + i] ^= error }
+  born_wrong = blocks_of([with_wrong_bit(three_frames()[1])])[0]
+  with_check_bytes(() => {
+    expect play("a", marked([first, unnoticed, third])) == all_three("repaired=1 corrected=3")
+    expect play("b", marked([first, with_inverted(second, 1115, 1196, 5), third]))
+      == without_second()
+    expect play("c", marked([first, born_wrong, third])) == without_second()
+
+    // Repairing a frame that then turns out bad counts for nothing.
+    expect play("d", marked([first, with_inverted(born_wrong, 0, 9), third])) == without_second()
+  })
+}
+
+test "a first marker may have three wrong bits, which count as no repair" with scenarios {
+  var playback = marked(blocks_of(three_frames()))
+  with_check_bytes(() => {
+    playback[0] ^= 0xe0
+    expect play("a", playback) == all_three("repaired=0 corrected=0")
+    playback[0] ^= 0x10
+    expect play("b", playback)
+      == handed_over(2, 1083)
+        + handed_over(3, 1083)
+        + "done frames=2 damaged=0 alignments=1 segments=2 malformed=0 corrupt=0 breaks=0 "
+        + "repaired=0 corrected=0\n"
+  })
+}
+
+test "after a slip, a damaged block is found behind a damaged marker" with scenarios {
+  var bits = recorder.stream(blocks_of(three_frames()))
+  period = 8 * 1279
+  recorder.invert(edit bits[2 * period..][..2])
+  recorder.invert(edit bits[2 * period + 32..][..8])
+  bits.remove_range(period + 32 + 8 * 600, period + 32 + 8 * 600 + 3)
+  with_check_bytes(() => {
+    expect play("a", recorder.to_bytes(bits)) == without_second("repaired=1 corrected=1")
+  })
+}
+
+test "repairs are counted across a report, and afresh after an end" with scenarios {
+  block = blocks_of([filler(63, 0)])[0]
+  with_check_bytes(() => {
+    expect send("a", data_command(marked([with_inverted(block, 1110, 1117), block]))) == ""
+    expect send("a", "report\n").ends_with(" repaired=1 corrected=7\n")
+    expect play("a", marked([with_inverted(block, 1274, 1275)]))
+      .ends_with(" repaired=2 corrected=8\n")
+    expect play("a", marked([block])).ends_with(" repaired=0 corrected=0\n")
+  })
+}
+
 test "a caller who goes over the quota is told so, and nobody else is affected" with scenarios {
   with_server(() => {
     expect send("b", data_command(slipped_playback())) == ""

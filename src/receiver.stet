@@ -18,6 +18,8 @@ pub data Counts {
   segments: Int = 0,
   malformed: Int = 0,  // packets that should have held a segment, and didn't
   corrupt: Int = 0,    // files that failed their checksum
+  repaired: Int = 0,   // good frames whose blocks needed repair
+  corrected: Int = 0,  // the bytes that were changed in those blocks
 }
 
 pub data Report {
@@ -26,7 +28,8 @@ pub data Report {
   sync_counts: sync.Counts,
   counts: Counts,
   breaks: Int,
-  is_over_quota: Bool,  // if so, the rest of the playback was ignored, and only `files` is of use
+  has_check_bytes: Bool,  // if not, there are no repairs to tell of
+  is_over_quota: Bool,    // if so, the rest of the playback was ignored, and only `files` is of use
 }
 
 // Only the settings and the assembler last from one playback to the next.
@@ -156,6 +159,8 @@ fn Receiver.accept_frame(edit self, found: Found) {
       and any packet in ended { segment_in(packet, apid) == part }
   }
 
+  @counts.repaired += Int(found.corrected > 0)
+  @counts.corrected += found.corrected
   @continuity.add(found.frame)
   ended = @extractor.extract(found.frame, found.follows_gap)
   for done, packet in ended {
@@ -211,6 +216,7 @@ pub fn Receiver.report(edit self) -> Report {
     sync_counts: @synchronizer.counts,
     counts: @counts,
     breaks: @continuity.breaks,
+    has_check_bytes: @settings.layout.depth is not none,
     is_over_quota: @is_over_quota(),
   }
 }

@@ -2,7 +2,7 @@
 // marker, and a frame's position is that of its marker's first bit.
 part sync_rules
 
-import ./block { Layout }
+import ./block { Layout, Reading }
 import ./frame { Frame }
 import ./window { Polarity, Window }
 
@@ -34,6 +34,7 @@ type State =
 
 pub data Found {
   frame: Frame,
+  corrected: Size,  // how many bytes of its block were repaired
   position: Int,
   follows_gap: Bool,  // false only if it starts at the bit after the last frame that was found
 }
@@ -199,7 +200,7 @@ fn Synchronizer.hunt(edit self) -> Found? {
   claim (result is not none) == @has_intact_frame(old @hunt_from)
   claim if result is some(found) {
     @marker_in_stream(found.position) is some(polarity)
-      and @frame_in_stream(found.position, polarity) == found.frame
+      and @frame_in_stream(found.position, polarity) == found.reading()
       and @is_locked_on(found.position + @period(), polarity, 1)
   }
 
@@ -239,7 +240,7 @@ fn Synchronizer.check_due(edit self, alignment: Alignment) -> Found? {
 
 fn Synchronizer.lock_on(
   edit self,
-  take good_frame: Frame,
+  take good_frame: Reading,
   position: Int,
   polarity: Polarity,
   confidence: Confidence,
@@ -252,10 +253,10 @@ fn Synchronizer.lock_on(
   @hunt_from = position + 1
   @last_frame_end = end
   @counts.frames += 1
-  Found { frame: good_frame, position, follows_gap }
+  Found { frame: good_frame.frame, corrected: good_frame.corrected, position, follows_gap }
 }
 
-fn Synchronizer.frame_at(self, position: Int, polarity: Polarity) -> Frame? {
+fn Synchronizer.frame_at(self, position: Int, polarity: Polarity) -> Reading? {
   claim result == @frame_in_stream(position, polarity)
 
   block.read(@window.bytes_at(position + marker_bits, @layout.block_size(), polarity), @layout)

@@ -28,15 +28,19 @@ spec fn wrong_bits(stream: [u8], position: Int, count: Int) -> Int {
 }
 
 // The frame behind the marker's place at `position`, if it's good.
-spec fn Synchronizer.frame_in_stream(self, position: Int, polarity: Polarity) -> Frame? {
+spec fn Synchronizer.frame_in_stream(self, position: Int, polarity: Polarity) -> Reading? {
   block.read(
     window.bytes_in(@window.stream, position + 32, @layout.block_size(), polarity),
     @layout,
   )
 }
 
+spec fn Found.reading(self) -> Reading { Reading { frame: @frame, corrected: @corrected } }
+
 spec fn Synchronizer.is_in_stream(self, found: Found) -> Bool {
-  any polarity: Polarity { @frame_in_stream(found.position, polarity) == found.frame }
+  any polarity: Polarity {
+    @frame_in_stream(found.position, polarity) == found.reading()
+  }
 }
 
 // Whether a marker is at `position`, upright or inverted, with a good frame behind it. Without
@@ -77,7 +81,7 @@ spec fn is_alignment_honored(healthy: Alignment, frames: [Found], after: Synchro
   } else if after.frame_in_stream(due, polarity) is some(good) {
     // A good frame is kept even if its marker is spoiled.
     frames is [found]
-      and found.frame == good
+      and found.reading() == good
       and found.position == due
       and after.is_locked_on(end, polarity, min(confidence + 1, 4))
   } else if seen is not none and confidence > 1 {

@@ -139,8 +139,12 @@ fn summary(report: Report) -> Text {
   (found, used) = (report.sync_counts, report.counts)
   text.add("done frames={found.frames} damaged={found.damaged} alignments={found.alignments} ")
   text.add("segments={used.segments} malformed={used.malformed} corrupt={used.corrupt} ")
-  text.add("breaks={report.breaks}\n")
-  text
+  text.add("breaks={report.breaks}")
+  if report.has_check_bytes {
+    text.add(" repaired={used.repaired} corrected={used.corrected}")
+  }
+
+  text + "\n"
 }
 
 fn label_text(label: Label) -> Text { "{label.id} {label.size} {label.checksum.hex(8)}" }
