@@ -6,19 +6,39 @@ import ./recorder { file_packets, frames_of, invert, to_bits, to_bytes }
 const settings = Settings { layout: Layout { frame_size: 64 }, apid: 100, quota: 1 << 20 }
 const frame_room = 54
 
-fn clean_playback(sent: [List<u8>]) -> List<u8> { to_bytes(recorder.stream(frames_of(sent, 64))) }
+const layouts: List<Layout> = [
+  Layout { frame_size: 64 },
+  Layout { frame_size: 64, is_randomized: true },
+  Layout { frame_size: 64, depth: 1 },
+  Layout { frame_size: 64, depth: 2, is_randomized: true },
+]
+
+fn blocks_of(sent: [List<u8>], layout: Layout) -> List<List<u8>> {
+  frames_of(sent, 64).map(bytes => recorder.block(bytes, layout.depth else 0, layout.is_randomized))
+}
+
+fn clean_playback(sent: [List<u8>], layout: Layout = settings.layout) -> List<u8> {
+  to_bytes(recorder.stream(blocks_of(sent, layout)))
+}
 
 type Fault = flip | drop_bits | add_bits | inversion | fade | lost_frame
 
-// Damages about one frame in six. Returns the playback, and whether each frame was damaged.
-fn noisy_playback(sent: [List<u8>], edit rng: Rng) -> (List<u8>, List<Bool>) {
+// Damages about one frame in six. Returns the playback, and whether each frame was damaged. Where
+// there are check bytes, nearly every block also has wrong bytes that they can repair.
+fn noisy_playback(sent: [List<u8>], layout: Layout, edit rng: Rng) -> (List<u8>, List<Bool>) {
   var playback = copy to_bits(rng.bytes(100))[rng.below(800)..], is_damaged = List<Bool>()
-  var is_inverted = rng.chance(0.5)
-  for bytes in frames_of(sent, 64) {
+  var is_inverted = rng.chance(0.5), blocks = blocks_of(sent, layout)
+  for edit bytes in blocks {
+    if layout.depth is not none {
+      for _ in 0..rng.below(16) { bytes[rng.below(bytes.size)] = u8(rng.below(256)) }
+    }
+
     var bits = recorder.stream([bytes])
     if is_inverted { invert(edit bits) }
     fault = if rng.below(6) == 0 { rng.choice(Fault.all) } else { none }
-    at = 32 + rng.below(400)
+
+    // Check bytes could repair a slip that's nearer to either end of its block.
+    at = 32 + if layout.depth is none { rng.below(400) } else { 320 + rng.below(80) }
     match fault {
       some(:flip) => invert(edit bits[at..at + 1])
       some(:drop_bits) => bits.remove_range(at, at + 1 + rng.below(9))
@@ -36,7 +56,7 @@ fn noisy_playback(sent: [List<u8>], edit rng: Rng) -> (List<u8>, List<Bool>) {
     }
 
     playback.append(bits)
-    is_damaged.push(fault is not none)
+    is_damaged.push(fault is not none and (fault != :flip or layout.depth is none))
   }
 
   (to_bytes(playback), is_damaged)
@@ -74,11 +94,12 @@ fn lost_bytes(sent: [List<u8>], is_damaged: [Bool]) -> List<(Int, Int)> {
 }
 
 test "exactly the damaged packets are asked for, and their replay finishes the files" {
+  layout = layouts[each(0..layouts.size)]
   var rng = random.new(each(0..300))
   originals = List.filled_by(6, _ => random_file(edit rng))
   sent = packets_of_all(originals)
-  (playback, is_damaged) = noisy_playback(sent, edit rng)
-  var receiver = Receiver(settings)
+  (playback, is_damaged) = noisy_playback(sent, layout, edit rng)
+  var receiver = Receiver(Settings { ..settings, layout })
   receiver.feed(playback)
   first = receiver.end_playback()
 
@@ -98,7 +119,7 @@ test "exactly the damaged packets are asked for, and their replay finishes the f
   runs = is_damaged.chunks_by(is_hit => is_hit).count(run => not run[0])
   expect first.breaks == runs - 1
 
-  receiver.feed(clean_playback(resent))
+  receiver.feed(clean_playback(resent, layout))
   second = receiver.end_playback()
   expect second.replays.is_empty()
   expect second.files.map(file => file.label) == first.replays.map(replay => replay.label)
@@ -106,10 +127,12 @@ test "exactly the damaged packets are asked for, and their replay finishes the f
 }
 
 test "the report is the same however the playback is divided" {
+  layout = layouts[each(0..layouts.size)]
   var rng = random.new(each(0..50))
   (playback, _) =
-    noisy_playback(packets_of_all(List.filled_by(6, _ => random_file(edit rng))), edit rng)
-  var whole = Receiver(settings), divided = Receiver(settings)
+    noisy_playback(packets_of_all(List.filled_by(6, _ => random_file(edit rng))), layout, edit rng)
+  var whole = Receiver(Settings { ..settings, layout })
+  var divided = Receiver(Settings { ..settings, layout })
   whole.feed(playback)
   for part in playback.chunks(each(1, 7, 68, 500)) { divided.feed(part) }
   expect divided.end_playback() == whole.end_playback()
@@ -228,12 +251,13 @@ test "the want that goes over the quota finishes an empty file" {
 }
 
 test "a noisy playback gives the same files at the quota however it's divided" {
+  layout = layouts[each(0..layouts.size)]
   var rng = random.new(each(0..50))
-  (playback, _) = noisy_playback(tiny_files(60), edit rng)
+  (playback, _) = noisy_playback(tiny_files(60), layout, edit rng)
   count = 1 + rng.below(10)
-  var unlimited = Receiver(settings)
+  var unlimited = Receiver(Settings { ..settings, layout })
   unlimited.feed(playback)
-  var limited = Receiver(Settings { ..settings, quota: peak_for(count) - 1 })
+  var limited = Receiver(Settings { ..settings, layout, quota: peak_for(count) - 1 })
   for part in playback.chunks(each(1, 7, 500, playback.size)) { limited.feed(part) }
   report = limited.end_playback()
   expect report.is_over_quota and report.files == unlimited.end_playback().files[..count]

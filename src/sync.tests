@@ -198,6 +198,13 @@ test "a slip that's repaired costs no frame, but leaves a gap" {
   expect frames[hit + 1].follows_gap and counts.alignments == 2
 }
 
+test "a block that slips back to where it's due, early enough, is repaired" {
+  var bits = blocks_for(coded, 5)
+  bits.insert(3 * coded_period + 171, true)
+  _ = bits.remove(2 * coded_period + 400)
+  expect numbers_found(bits, coded) == [0, 1, 3, 4]
+}
+
 // A full codeword that's rotated or inverted is another codeword, so only the frame's checks
 // object.
 test "a block that's read whole bytes out of place, or upside down, is bad" {

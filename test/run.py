@@ -3,7 +3,9 @@
 import binascii
 import concurrent.futures
 import contextlib
+import functools
 import itertools
+import operator
 import os
 import pathlib
 import random
@@ -176,6 +178,74 @@ def check_late_readers_at_quota():
         expect_refusal(caller, files)
 
 
+def product(a, b):
+    """Multiplies in the Reed-Solomon code's field."""
+    total = 0
+    for bit in reversed(range(8)):
+        total = total << 1 ^ (0x187 if total & 0x80 else 0) ^ (a if b >> bit & 1 else 0)
+    return total
+
+
+def dual(element):
+    basis = bytes.fromhex("8DEFEC86FA99AF7B")
+    return functools.reduce(operator.xor, (basis[i] for i in range(8) if element << i & 0x80), 0)
+
+
+@functools.cache
+def generator_multiples():
+    """For each byte, the generator's lower 32 coefficients times it, as one number."""
+    generator = [1]
+    for j in range(112, 144):
+        root = functools.reduce(product, [2] * (11 * j), 1)
+        generator = [a ^ product(b, root) for a, b in zip(generator + [0], [0] + generator)]
+    rows = {dual(a): bytes(dual(product(a, b)) for b in generator[1:]) for a in range(256)}
+    return [int.from_bytes(rows[byte], "big") for byte in range(256)]
+
+
+def check_bytes(message):
+    rest, multiples = 0, generator_multiples()
+    for byte in message:
+        rest = (rest << 8 & (1 << 256) - 1) ^ multiples[rest >> 248 ^ byte]
+    return rest.to_bytes(32, "big")
+
+
+def coded_stream(marked_frames):
+    """The stream for --rs-depth 5 --randomized."""
+    bits = [1] * 8
+    while len(bits) < 8 * 1275:
+        bits.append(bits[-1] ^ bits[-3] ^ bits[-5] ^ bits[-8])
+    sequence, stream = int("".join(map(str, bits)), 2), bytearray()
+    for marked in marked_frames:
+        block = bytearray(marked[4:] + bytes(160))
+        for first in range(5):
+            block[1115 + first :: 5] = check_bytes(block[first:1115:5])
+        stream += MARKER + (int.from_bytes(block, "big") ^ sequence).to_bytes(1275, "big")
+    return stream
+
+
+def check_large_repair():
+    contents = random.Random(5).randbytes(10_000_000)
+    stream = coded_stream(frames(file_packets(1, contents, [(0, len(contents))])))
+    stream[::101] = bytes(byte ^ 0x80 for byte in stream[::101])
+    caller, started = Caller(ADDRESS), time.monotonic()
+    caller.send([stream])
+    files, ranges, summary = caller.end()
+    assert time.monotonic() - started < 10
+    assert (files, ranges) == ({1: contents}, {})
+    assert summary == (
+        "done frames=9249 damaged=0 alignments=1 segments=10000 malformed=0 corrupt=0 breaks=0"
+        " repaired=9249 corrected=116756"
+    )
+
+
+def check_long_hunt_for_blocks():
+    """Each false marker costs an attempt at a repair."""
+    caller = Caller(ADDRESS)
+    caller.send([random.Random(6).randbytes(5 * MIB), (MARKER + b"\x40") * 20_000, MARKER * 20_000])
+    caller.send([coded_stream(clean_stream(b"found"))])
+    assert caller.end()[:2] == ({1: b"found"}, {})
+
+
 def check_full_server():
     """A caller who would exhaust the process's memory is reset, and the others carry on."""
     bystander = Caller(ADDRESS)
@@ -239,6 +309,9 @@ def main():
             started = time.monotonic()
             check()
             print(f"{check.__name__}: {time.monotonic() - started:.1f} s")
+    with running_server("--rs-depth=5", "--randomized"):
+        check_large_repair()
+        check_long_hunt_for_blocks()
     with running_server("--quota-mib=64"):
         check_files_at_quota()
     with running_server("--quota-mib=1"):
