@@ -9,6 +9,9 @@ const powers: List<u8> = powers_of_alpha(2 * order)
 
 const logarithms: List<u8> = List.filled_by(256, byte => u8(powers.find(u8(byte)) else 0))
 
+const products: List<u8> =
+  List.filled_by(256 * 256, i => product_by_logarithms(u8(i % 256), u8(i / 256)))
+
 pub const one: u8 = 0x7b
 
 fn powers_of_alpha(count: Size) -> List<u8> {
@@ -24,7 +27,9 @@ fn powers_of_alpha(count: Size) -> List<u8> {
 
 pub fn alpha_to(exponent: Size) -> u8 { powers[exponent % order] }
 
-pub fn times(a: u8, b: u8) -> u8 {
+pub fn times(a: u8, b: u8) -> u8 { products[256 * Int(b) + a] }
+
+fn product_by_logarithms(a: u8, b: u8) -> u8 {
   if a == 0 or b == 0 { 0 } else { powers[Int(logarithms[a]) + logarithms[b]] }
 }
 
