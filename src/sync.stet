@@ -47,6 +47,7 @@ pub data Counts {
 
 pub type Synchronizer {
   layout: Layout,
+  period: Size,  // the bits from one marker to the next, kept since every step needs it
   window: Window = Window(),
   state: State = :hunting,
   // Where a hunt goes on from. While locked, this waits just past the start of the last good frame.
@@ -55,6 +56,7 @@ pub type Synchronizer {
   last_frame_end: Int? = none,
   pub readonly counts: Counts = Counts {},
 }
+  claim @period == 32 + 8 * @layout.block_size()
   // The bits that a hunt may go back for are never dropped.
   claim @window.start <= @hunt_from
   // An alignment is in step with the last good frame, and has paid for each bad one since.
@@ -65,7 +67,7 @@ pub type Synchronizer {
 pub fn Synchronizer.new(layout: Layout) -> Synchronizer {
   claim result.is_caught_up()
 
-  Synchronizer { layout }
+  Synchronizer { layout, period: marker_bits + 8 * layout.block_size() }
 }
 
 // Takes the stream's next byte, and returns the frames that it lets us find.
@@ -106,19 +108,16 @@ pub fn Synchronizer.finish(edit self) -> List<Found> {
   @catch_up()
 }
 
-// The number of bits from one marker to the next.
-fn Synchronizer.period(self) -> Int { marker_bits + 8 * @layout.block_size() }
-
 fn Synchronizer.next_position(self) -> Int {
   if @state is :locked(alignment) { alignment.due } else { @hunt_from }
 }
 
 // Nothing is decided about a position until a whole block has arrived there.
-fn Synchronizer.can_step(self) -> Bool { @next_position() + @period() <= @window.end() }
+fn Synchronizer.can_step(self) -> Bool { @next_position() + @period <= @window.end() }
 
 fn Synchronizer.catch_up(edit self) -> List<Found> {
   claim @is_caught_up() and @window.stream == old @window.stream
-  claim if old @state is :locked(healthy) and @window.end() < healthy.due + 2 * @period() {
+  claim if old @state is :locked(healthy) and @window.end() < healthy.due + 2 * @period {
     is_alignment_honored(healthy, result, self)
   }
 
@@ -130,7 +129,7 @@ fn Synchronizer.catch_up(edit self) -> List<Found> {
 
   var frames = List<Found>()
   while @can_step() {
-    invariant if old @state is :locked(healthy) and @window.end() < healthy.due + 2 * @period() {
+    invariant if old @state is :locked(healthy) and @window.end() < healthy.due + 2 * @period {
       (frames.is_empty() and @state == old @state) or is_alignment_honored(healthy, frames, self)
     }
 
@@ -156,7 +155,7 @@ fn Synchronizer.step(edit self) -> Found? {
     (result is not none) == is_good and is_kept == (is_good or before.confidence > 1)
   }
 
-  claim if old @state is :locked(healthy) and @window.end() < healthy.due + 2 * @period() {
+  claim if old @state is :locked(healthy) and @window.end() < healthy.due + 2 * @period {
     is_alignment_honored(healthy, if result is some(found) { [found] } else { [] }, self)
   }
 
@@ -201,7 +200,7 @@ fn Synchronizer.hunt(edit self) -> Found? {
   claim if result is some(found) {
     @marker_in_stream(found.position) is some(polarity)
       and @frame_in_stream(found.position, polarity) == found.reading()
-      and @is_locked_on(found.position + @period(), polarity, 1)
+      and @is_locked_on(found.position + @period, polarity, 1)
   }
 
   position = @hunt_from
@@ -231,7 +230,7 @@ fn Synchronizer.check_due(edit self, alignment: Alignment) -> Found? {
   if confidence == 1 {
     @state = :hunting
   } else {
-    weaker = Alignment { due: due + @period(), polarity, confidence: confidence - 1 }
+    weaker = Alignment { due: due + @period, polarity, confidence: confidence - 1 }
     @state = if seen is none { :coasting(weaker) } else { :locked(weaker) }
   }
 
@@ -248,7 +247,7 @@ fn Synchronizer.lock_on(
   proved require @window.start <= position
 
   follows_gap = @last_frame_end != position
-  end = position + @period()
+  end = position + @period
   @state = :locked(Alignment { due: end, polarity, confidence })
   @hunt_from = position + 1
   @last_frame_end = end
