@@ -1,5 +1,6 @@
 // Arithmetic in the Reed-Solomon code's field of 256 elements. An element is kept as the byte that
 // it's sent as, in the dual basis, so nothing needs converting. A sum is an XOR.
+part field_rules
 
 // How many elements aren't zero. Each of them is a power of α.
 const order = 255
@@ -25,9 +26,17 @@ fn powers_of_alpha(count: Size) -> List<u8> {
   bytes
 }
 
-pub fn alpha_to(exponent: Size) -> u8 { powers[exponent % order] }
+pub fn alpha_to(exponent: Size) -> u8 {
+  claim result == exp(exponent)
 
-pub fn times(a: u8, b: u8) -> u8 { products[256 * Int(b) + a] }
+  powers[exponent % order]
+}
+
+pub fn times(a: u8, b: u8) -> u8 {
+  claim result == product(a, b)
+
+  products[256 * Int(b) + a]
+}
 
 fn product_by_logarithms(a: u8, b: u8) -> u8 {
   if a == 0 or b == 0 { 0 } else { powers[Int(logarithms[a]) + logarithms[b]] }
@@ -35,6 +44,8 @@ fn product_by_logarithms(a: u8, b: u8) -> u8 {
 
 pub fn inverse(a: u8) -> u8 {
   require a != 0
+  claim product(a, result) == one
 
-  powers[order - logarithms[a]]
+  proof tables_are_right(a, a)
+  alpha_to(order - logarithms[a])
 }

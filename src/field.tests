@@ -1,9 +1,9 @@
-import ./recorder { dual, product }
+import ./recorder { dual }
 
 test "every product is the one that the recorder works out bit by bit" {
   for a in 0..256 {
     for b in 0..256 {
-      expect times(dual(u8(a)), dual(u8(b))) == dual(product(u8(a), u8(b)))
+      expect times(dual(u8(a)), dual(u8(b))) == dual(recorder.product(u8(a), u8(b)))
     }
   }
 }
