@@ -1,6 +1,8 @@
 // Repairs one codeword of CCSDS's RS(255,223) code. A word, like any other polynomial here, has its
 // highest coefficient first. So the zeros that a short codeword begins with can be left out.
-import ./field { times }
+part reed_solomon_rules
+
+import ./field { product, times }
 
 pub const max_message_size = 223
 pub const check_size = 32
@@ -13,31 +15,40 @@ const first_root = 112
 // Returns the valid codeword that's within 16 bytes of `word`, if there is one.
 pub fn repair(word: [u8]) -> List<u8>? {
   require word.size <= max_message_size + check_size
+  claim if result is some(repaired) { is_near(repaired, word) }
 
   syndromes = syndromes_of(word)
   if are_zero(syndromes) { return copy word }
 
-  // A place counts back from the last byte. A root at one of the zeros that weren't sent isn't
-  // looked for, and so leaves too few.
   locator = locator_for(syndromes)
-  places = List
-    .filled_by(word.size, place => place)
-    .filter(place => { evaluate(locator, point_of(place)) == 0 })
-  if places.size != locator.size - 1 or places.size > max_errors { return none }
+  if locator.size - 1 > max_errors { return none }
+
+  // A root at one of the zeros that weren't sent isn't looked for, and so leaves too few.
+  places = root_places(locator, word.size)
+  if places.size != locator.size - 1 { return none }
 
   var repaired = copy word
-  for place in places {
+  for done, place in places {
+    invariant repaired.size == word.size and distance(repaired, word) <= done
+
     repaired[word.size - 1 - place] ^= error_at(place, locator, syndromes)
   }
 
   if are_zero(syndromes_of(repaired)) { repaired } else { none }
 }
 
-// The element that stands for a place in a word.
-fn point_of(place: Size) -> u8 { field.alpha_to(root_step * place) }
+// The element that stands for a place in a word. Places count back from the last byte.
+fn point_of(place: Size) -> u8 {
+  claim result == point(place)
+
+  field.alpha_to(root_step * place)
+}
 
 // A word's values at the generator's roots, which depend only on its errors.
 fn syndromes_of(word: [u8]) -> List<u8> {
+  claim result.size == 32 and every j in 0..32 { result[j] == value_at(word, point(112 + j)) }
+  claim are_zero(result) == is_codeword(word)
+
   List.filled_by(check_size, j => evaluate(word, point_of(first_root + j)))
 }
 
@@ -69,6 +80,16 @@ fn locator_for(syndromes: [u8]) -> List<u8> {
   locator
 }
 
+// The places in a word of this size whose points are roots of the locator.
+fn root_places(locator: [u8], size: Size) -> List<Size> {
+  var places = List<Size>()
+  for place in 0..size {
+    if evaluate(locator, point_of(place)) == 0 { places.push(place) }
+  }
+
+  places
+}
+
 // Forney's algorithm. Without this place's root, the locator cancels every error but this one.
 fn error_at(place: Size, locator: [u8], syndromes: [u8]) -> u8 {
   others = without_root(locator, point_of(place))
@@ -77,8 +98,15 @@ fn error_at(place: Size, locator: [u8], syndromes: [u8]) -> u8 {
 }
 
 fn evaluate(polynomial: [u8], x: u8) -> u8 {
+  claim result == value_at(polynomial, x)
+
   var value: u8 = 0
-  for coefficient in polynomial { value = times(value, x) ^ coefficient }
+  for i, coefficient in polynomial {
+    invariant value == value_at(polynomial[..i], x)
+
+    value = times(value, x) ^ coefficient
+  }
+
   value
 }
 
