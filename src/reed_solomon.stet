@@ -1,6 +1,6 @@
 // Repairs one codeword of CCSDS's RS(255,223) code. A word, like any other polynomial here, has its
 // highest coefficient first. So the zeros that a short codeword begins with can be left out.
-part reed_solomon_rules
+part error_sums, reed_solomon_rules
 
 import ./field { product, times }
 

@@ -23,3 +23,13 @@ spec fn value_at(polynomial: [u8], x: u8) -> u8 {
   lowest = polynomial.last() else return 0
   product(value_at(polynomial[..polynomial.size - 1], x), x) ^ lowest
 }
+
+// The harm that must never happen: damage to 32 bytes or fewer passes for a valid codeword.
+pub proof fn codewords_are_far_apart(a: [u8], b: [u8]) {
+  require a.size == b.size <= 255, is_codeword(a), is_codeword(b), distance(a, b) <= 32
+  claim a == b
+
+  errors_make_syndromes(a, b)
+  few_errors_show(difference(a, b), 112, 32)
+  prove every at in 0..a.size { difference(a, b)[at] == 0 and a[at] == b[at] }
+}
