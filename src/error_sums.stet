@@ -114,6 +114,27 @@ proof fn moments_combine(sum: [u8], a: [u8], b: [u8], factor: u8, j: Int) {
   }
 }
 
+proof fn moment_by_horner(errors: [u8], polynomial: [u8], j: Int) {
+  require j >= 0, polynomial.size > 0
+
+  spec higher = polynomial[..polynomial.size - 1]
+  spec lowest = polynomial[polynomial.size - 1]
+  claim moment(filtered(errors, polynomial), j)
+    == moment(filtered(errors, higher), j + 1) ^ product(moment(errors, j), lowest)
+
+  prove every at in 0..errors.size {
+    filtered(errors, polynomial)[at]
+      == product(filtered(errors, higher)[at], point(errors.size - 1 - at))
+        ^ product(errors[at], lowest)
+  } by {
+    spec x = point(errors.size - 1 - at)
+    field.distributes(product(value_at(higher, x), x), lowest, errors[at])
+    field.associates(errors[at], value_at(higher, x), x)
+  }
+
+  moments_combine(filtered(errors, polynomial), filtered(errors, higher), errors, lowest, j)
+}
+
 proof fn moment_of_none(errors: [u8], j: Int) {
   require every at in 0..errors.size { errors[at] == 0 }
   claim moment(errors, j) == 0

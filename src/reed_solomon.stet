@@ -1,6 +1,6 @@
 // Repairs one codeword of CCSDS's RS(255,223) code. A word, like any other polynomial here, has its
 // highest coefficient first. So the zeros that a short codeword begins with can be left out.
-part error_sums, reed_solomon_rules
+part error_sums, locator_proofs, reed_solomon_rules
 
 import ./field { product, times }
 
@@ -57,24 +57,37 @@ fn are_zero(syndromes: [u8]) -> Bool { syndromes.all(syndrome => syndrome == 0) 
 // Berlekamp and Massey's algorithm. It finds the shortest polynomial that cancels every run of
 // syndromes. With at most 16 errors, its roots are just the points of their places.
 fn locator_for(syndromes: [u8]) -> List<u8> {
+  claim is_locator(result, syndromes, syndromes.size)
+
   var locator: List<u8> = [field.one]
 
-  // The locator as it was before it last grew, scaled so that it missed by one.
-  var earlier = List<u8>()
-  for end in 1..=syndromes.size {
-    start = end - locator.size
-    miss = weigh(locator, syndromes[start..end])
+  // The locator as it was before it last grew, and what it missed by.
+  var earlier = List<u8>(), earlier_miss = field.one
+  for count in 0..syndromes.size {
+    invariant is_locator(locator, syndromes, count)
+    invariant earlier_miss != 0 and first_misses(earlier, syndromes, locator.size - 2, earlier_miss)
+    invariant earlier.size + locator.size <= count + 2
+
+    start = count + 1 - locator.size
+    miss = weigh(locator, syndromes, start)
     if miss == 0 { continue }
 
     // Line up the two misses, so that they cancel.
     growth = start - (locator.size - 2)
-    if growth > 0 {
-      longer = add(shifted(locator, growth), scaled(earlier, miss))
-      earlier = scaled(locator, field.inverse(miss))
-      locator = longer
-    } else {
-      locator = add(locator, shifted(scaled(earlier, miss), -growth))
+    ours = shifted(locator, max(growth, 0))
+    theirs = shifted(earlier, max(-growth, 0))
+    factor = times(field.inverse(earlier_miss), miss)
+    next = combined(ours, theirs, factor)
+    prove every run in 0..count + 2 - next.size { weighed(next, syndromes, run) == 0 } by {
+      field.associates(earlier_miss, field.inverse(earlier_miss), miss)
+      weights_shift(ours, locator, syndromes, run)
+      weights_shift(theirs, earlier, syndromes, run)
+      weights_combine(next, ours, theirs, factor, syndromes, run)
     }
+
+    proof late_miss_needs_errors(locator, syndromes, start, miss)
+    if growth > 0 { (earlier, earlier_miss) = (locator, miss) }
+    locator = next
   }
 
   locator
@@ -94,7 +107,7 @@ fn root_places(locator: [u8], size: Size) -> List<Size> {
 fn error_at(place: Size, locator: [u8], syndromes: [u8]) -> u8 {
   others = without_root(locator, point_of(place))
   scale = times(evaluate(others, point_of(place)), point_of(first_root * place))
-  times(weigh(others, syndromes[..others.size]), field.inverse(scale))
+  times(weigh(others, syndromes, 0), field.inverse(scale))
 }
 
 fn evaluate(polynomial: [u8], x: u8) -> u8 {
@@ -110,11 +123,17 @@ fn evaluate(polynomial: [u8], x: u8) -> u8 {
   value
 }
 
-// The sum of each coefficient times its syndrome. The lowest coefficient has the first.
-fn weigh(polynomial: [u8], syndromes: [u8]) -> u8 {
+// The sum of each coefficient times a syndrome. The lowest has the one at `start`, and so on up.
+fn weigh(polynomial: [u8], syndromes: [u8], start: Size) -> u8 {
+  require start + polynomial.size <= syndromes.size
+  claim result == weighed(polynomial, syndromes, start)
+
+  end = start + polynomial.size
   var sum: u8 = 0
   for i, coefficient in polynomial {
-    sum ^= times(coefficient, syndromes[polynomial.size - 1 - i])
+    invariant sum == weighed(polynomial[..i], syndromes, end - i)
+
+    sum ^= times(coefficient, syndromes[end - 1 - i])
   }
 
   sum
@@ -125,18 +144,18 @@ fn without_root(polynomial: [u8], root: u8) -> List<u8> {
   List.filled_by(polynomial.size - 1, i => evaluate(polynomial[..i + 1], root))
 }
 
-fn add(longer: [u8], shorter: [u8]) -> List<u8> {
-  offset = longer.size - shorter.size
-  List.filled_by(longer.size, i => if i < offset {
-    longer[i]
-  } else {
-    longer[i] ^ shorter[i - offset]
-  })
-}
+// Adds `factor` times `b` to `a`.
+fn combined(a: [u8], b: [u8], factor: u8) -> List<u8> {
+  require b.size <= a.size
+  claim is_combination(result, a, b, factor)
 
-fn scaled(polynomial: [u8], factor: u8) -> List<u8> { polynomial.map(each => times(each, factor)) }
+  offset = a.size - b.size
+  List.filled_by(a.size, i => a[i] ^ if i < offset { 0 } else { times(b[i - offset], factor) })
+}
 
 // Multiplies by a power of x.
 fn shifted(polynomial: [u8], exponent: Size) -> List<u8> {
+  claim result.size == polynomial.size + exponent and is_shifted(result, polynomial)
+
   polynomial + List.filled(exponent, u8(0))
 }
