@@ -142,6 +142,13 @@ proof fn moment_of_none(errors: [u8], j: Int) {
   if errors.size > 0 { moment_of_none(errors[1..], j) }
 }
 
+proof fn moment_of_one(errors: [u8], only: Int, j: Int) {
+  require 0 <= only < errors.size, every at in 0..errors.size { at == only or errors[at] == 0 }
+  claim moment(errors, j) == product(errors[only], power(point(errors.size - 1 - only), j))
+
+  if only == 0 { moment_of_none(errors[1..], j) } else { moment_of_one(errors[1..], only - 1, j) }
+}
+
 proof fn filtering_adds_no_error(errors: [u8], polynomial: [u8]) {
   claim error_count(filtered(errors, polynomial)) <= error_count(errors)
 
@@ -225,12 +232,16 @@ proof fn values_add(sum: [u8], a: [u8], b: [u8], x: u8) {
   }
 }
 
+proof fn distance_counts_errors(a: [u8], b: [u8]) {
+  require a.size == b.size
+  claim error_count(difference(a, b)) == distance(a, b)
+}
+
 // A word's syndromes are the moments of its errors.
 proof fn errors_make_syndromes(sent: [u8], word: [u8]) {
   require sent.size == word.size, is_codeword(sent)
 
   spec errors = difference(sent, word)
-  claim error_count(errors) == distance(sent, word)
   claim every j in 112..144 { value_at(word, point(j)) == moment(errors, j) } by {
     values_add(errors, sent, word, point(j))
     value_is_moment(errors, j)

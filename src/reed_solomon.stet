@@ -1,6 +1,6 @@
 // Repairs one codeword of CCSDS's RS(255,223) code. A word, like any other polynomial here, has its
 // highest coefficient first. So the zeros that a short codeword begins with can be left out.
-part error_sums, locator_proofs, reed_solomon_rules
+part error_sums, locator_proofs, reed_solomon_rules, root_proofs
 
 import ./field { product, times }
 
@@ -16,24 +16,23 @@ const first_root = 112
 pub fn repair(word: [u8]) -> List<u8>? {
   require word.size <= max_message_size + check_size
   claim if result is some(repaired) { is_near(repaired, word) }
-
-  syndromes = syndromes_of(word)
-  if are_zero(syndromes) { return copy word }
-
-  locator = locator_for(syndromes)
-  if locator.size - 1 > max_errors { return none }
-
-  // A root at one of the zeros that weren't sent isn't looked for, and so leaves too few.
-  places = root_places(locator, word.size)
-  if places.size != locator.size - 1 { return none }
-
-  var repaired = copy word
-  for done, place in places {
-    invariant repaired.size == word.size and distance(repaired, word) <= done
-
-    repaired[word.size - 1 - place] ^= error_at(place, locator, syndromes)
+  claim every sent: [u8] {
+    if is_near(sent, word) { result is some(repaired) and repaired == sent }
   }
 
+  claim never panics
+
+  syndromes = syndromes_of(word)
+  if are_zero(syndromes) {
+    proof only_itself_is_near(word)
+    return copy word
+  }
+
+  locator = locator_for(syndromes)
+  proof near_words_are_restored(word, locator, syndromes)
+  if locator.size - 1 > max_errors { return none }
+
+  repaired = try corrected(word, locator, syndromes)
   if are_zero(syndromes_of(repaired)) { repaired } else { none }
 }
 
@@ -93,10 +92,60 @@ fn locator_for(syndromes: [u8]) -> List<u8> {
   locator
 }
 
+// Corrects the word at each of the locator's roots, unless some of them aren't in it. That includes
+// any at the zeros that weren't sent.
+fn corrected(word: [u8], locator: [u8], syndromes: [u8]) -> List<u8>? {
+  proved require word.size <= 255 and 1 <= locator.size <= syndromes.size and locator[0] != 0
+  claim (result is not none) == has_all_roots(locator, word.size)
+  claim if result is some(repaired) {
+    repaired == with_corrections(word, locator, syndromes)
+      and distance(repaired, word) < locator.size
+  }
+
+  places = root_places(locator, word.size)
+  if places.size != locator.size - 1 { return none }
+
+  var repaired = copy word
+  for done, place in places {
+    invariant repaired.size == word.size and every at in 0..word.size {
+      repaired[at]
+        == if places[..done].has(word.size - 1 - at) {
+          with_corrections(word, locator, syndromes)[at]
+        } else {
+          word[at]
+        }
+    }
+
+    proof scale_is_not_zero(locator, word.size, place)
+    at = word.size - 1 - place
+    repaired[at] = word[at] ^ error_at(place, locator, syndromes)
+  }
+
+  prove every at in 0..word.size {
+    repaired[at] == with_corrections(word, locator, syndromes)[at]
+  } by {
+    cases is_root(locator, word.size - 1 - at)
+  }
+
+  prove repaired == with_corrections(word, locator, syndromes)
+  proof corrections_are_few(word, locator, syndromes)
+  repaired
+}
+
 // The places in a word of this size whose points are roots of the locator.
 fn root_places(locator: [u8], size: Size) -> List<Size> {
+  claim result.size == root_count(locator, size)
+  claim every place: Size {
+    result.has(place) == (place < size and is_root(locator, place))
+  }
+
   var places = List<Size>()
   for place in 0..size {
+    invariant places.size == root_count(locator, place)
+    invariant every earlier: Size {
+      places.has(earlier) == (earlier < place and is_root(locator, earlier))
+    }
+
     if evaluate(locator, point_of(place)) == 0 { places.push(place) }
   }
 
@@ -105,6 +154,8 @@ fn root_places(locator: [u8], size: Size) -> List<Size> {
 
 // Forney's algorithm. Without this place's root, the locator cancels every error but this one.
 fn error_at(place: Size, locator: [u8], syndromes: [u8]) -> u8 {
+  claim if is_root(locator, place) { result == correction(place, locator, syndromes) }
+
   others = without_root(locator, point_of(place))
   scale = times(evaluate(others, point_of(place)), point_of(first_root * place))
   times(weigh(others, syndromes, 0), field.inverse(scale))
@@ -141,6 +192,8 @@ fn weigh(polynomial: [u8], syndromes: [u8], start: Size) -> u8 {
 
 // Divides by x + `root`.
 fn without_root(polynomial: [u8], root: u8) -> List<u8> {
+  claim result == quotient(polynomial, root)
+
   List.filled_by(polynomial.size - 1, i => evaluate(polynomial[..i + 1], root))
 }
 
