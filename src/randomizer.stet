@@ -19,6 +19,14 @@ fn first_bytes(count: Size) -> List<u8> {
   bytes
 }
 
+pub spec fn undone(block: [u8]) -> [u8] {
+  claim result.size == block.size
+
+  range_list(0, block.size).map(at => block[at] ^ sequence[at % 255])
+}
+
 pub fn undo(edit block: [u8]) {
+  claim block == undone(old block)
+
   for at, edit byte in block { byte ^= sequence[at % period] }
 }

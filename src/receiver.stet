@@ -139,6 +139,8 @@ spec fn segment_in(packet: [u8], apid: Apid) -> Segment? {
 
 fn Receiver.accept_frame(edit self, found: Found) {
   claim @continuity.frames == old @continuity.frames + [found.frame]
+  claim @counts.repaired == old @counts.repaired + Int(found.corrected != 0)
+  claim @counts.corrected == old @counts.corrected + found.corrected
   claim has_kept_files(old self, self)
 
   // The segment that goes over the quota is the last that has any effect.
