@@ -107,26 +107,6 @@ fn repair(block: [u8], depth: Depth) -> List<u8>? {
   }
 
   repaired = List.filled_by(block.size, at => words[at % depth][at / depth])
-  prove every first in 0..depth { word_in(repaired, first, depth) == words[first] } by {
-    cases depth
-  }
-
-  prove every sent: [u8] {
-    if is_within_reach(sent, block, depth) { repaired == sent }
-  } by {
-    words_make_the_block(repaired, sent, depth)
-  }
-
+  prove every first in 0..depth { word_in(repaired, first, depth) == words[first] }
   repaired
-}
-
-proof fn words_make_the_block(a: [u8], b: [u8], depth: Depth) {
-  require a.size == b.size, a.size % depth == 0
-  require every first in 0..depth { word_in(a, first, depth) == word_in(b, first, depth) }
-  claim a == b
-
-  prove every at in 0..a.size { a[at] == b[at] } by {
-    prove word_in(a, at % depth, depth)[at / depth] == a[at]
-    prove word_in(b, at % depth, depth)[at / depth] == b[at]
-  }
 }

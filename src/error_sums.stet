@@ -35,8 +35,6 @@ proof fn power_of_point(place: Int, exponent: Int) {
   require exponent >= 0
   claim power(point(place), exponent) == point(place * exponent) and point(place * exponent) != 0
 
-  field.is_the_recorders_field()
-  field.exponents_add(11 * place * exponent, 0)
   if exponent > 0 {
     power_of_point(place, exponent - 1)
     field.exponents_add(11 * (place * (exponent - 1)), 11 * place)
@@ -67,11 +65,8 @@ proof fn value_from_the_top(polynomial: [u8], x: u8) {
     field.associates(polynomial[0], power(x, size - 2), x)
     spec top = product(polynomial[0], power(x, size - 1))
     spec middle = product(value_at(polynomial[1..size - 1], x), x)
-    prove polynomial[..size - 1][1..] == polynomial[1..size - 1]
-    prove polynomial[1..][..size - 2] == polynomial[1..size - 1]
     prove value_at(polynomial[1..], x) == middle ^ polynomial[size - 1]
     prove value_at(polynomial, x) == (top ^ middle) ^ polynomial[size - 1]
-    regroup(top, middle, 0, polynomial[size - 1])
   }
 }
 
@@ -83,7 +78,7 @@ proof fn value_is_moment(errors: [u8], j: Int) {
     value_from_the_top(errors, point(j))
     value_is_moment(errors[1..], j)
     power_of_point(j, errors.size - 1)
-    power_of_point(errors.size - 1, j)
+    power_of_point(errors.size - 1, j)  // The place and the exponent can change roles.
   }
 }
 
@@ -104,7 +99,6 @@ proof fn moments_combine(sum: [u8], a: [u8], b: [u8], factor: u8, j: Int) {
     field.distributes(product(b[0], weight), moment(b[1..], j), factor)
     field.associates(a[0], x, weight)
     field.associates(b[0], factor, weight)
-    field.associates(b[0], weight, factor)
     regroup(
       product(a[0], power(x, j + 1)),
       product(product(b[0], weight), factor),
@@ -146,16 +140,13 @@ proof fn moment_of_one(errors: [u8], only: Int, j: Int) {
   require 0 <= only < errors.size, every at in 0..errors.size { at == only or errors[at] == 0 }
   claim moment(errors, j) == product(errors[only], power(point(errors.size - 1 - only), j))
 
-  if only == 0 { moment_of_none(errors[1..], j) } else { moment_of_one(errors[1..], only - 1, j) }
+  if only > 0 { moment_of_one(errors[1..], only - 1, j) }
 }
 
 proof fn filtering_adds_no_error(errors: [u8], polynomial: [u8]) {
   claim error_count(filtered(errors, polynomial)) <= error_count(errors)
 
-  if errors.size > 0 {
-    filtering_adds_no_error(errors[1..], polynomial)
-    prove filtered(errors, polynomial)[1..] == filtered(errors[1..], polynomial)
-  }
+  if errors.size > 0 { filtering_adds_no_error(errors[1..], polynomial) }
 }
 
 // The fact that the code rests on: errors can't hide from as many moments in a row as there are
@@ -169,12 +160,11 @@ proof fn few_errors_show(errors: [u8], from: Int, count: Int) {
   if errors.size > 0 {
     spec rest = errors[1..]
     if errors[0] == 0 {
-      prove every j in from..from + count { moment(rest, j) == moment(errors, j) }
       few_errors_show(rest, from, count)
     } else {
       spec root = point(rest.size)
       spec filter = [field.one, root]
-      prove every x: u8 { value_at(filter, x) == x ^ root } by { unfold value_at(filter, x) 3 }
+      prove every x: u8 { value_at(filter, x) == x ^ root }
       prove every j in from..from + count - 1 { moment(filtered(rest, filter), j) == 0 } by {
         prove every at in 0..errors.size {
           filtered(errors, filter)[at]
@@ -192,17 +182,18 @@ proof fn few_errors_show(errors: [u8], from: Int, count: Int) {
       few_errors_show(filtered(rest, filter), from, count - 1)
       prove every at in 0..rest.size { rest[at] == 0 } by {
         points_differ(rest.size - 1 - at, rest.size)
+
+        // The filter isn't zero at any other place, so it hid no other error.
         field.has_no_zero_divisors(rest[at], point(rest.size - 1 - at) ^ root)
-        prove filtered(rest, filter)[at] == 0
+        prove filtered(rest, filter)[at] == 0  // There were too few of them to hide.
       }
 
+      // So the first error is alone, and can't hide from even one moment.
       moment_of_none(rest, from)
       power_of_point(rest.size, from)
       field.has_no_zero_divisors(errors[0], power(root, from))
       prove moment(errors, from) != 0
     }
-
-    prove every at in 1..errors.size { errors[at] == rest[at - 1] }
   }
 }
 

@@ -46,6 +46,5 @@ pub fn inverse(a: u8) -> u8 {
   require a != 0
   claim product(a, result) == one
 
-  proof tables_are_right(a, a)
   alpha_to(order - logarithms[a])
 }

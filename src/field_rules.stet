@@ -100,7 +100,6 @@ pub proof fn has_no_zero_divisors(a: u8, b: u8) {
   claim (product(a, b) == 0) == (a == 0 or b == 0)
 
   exponents_add(log(a), log(b))
-  exponents_add(log(a) + log(b), 0)
 }
 
 pub proof fn associates(a: u8, b: u8, c: u8) {
@@ -122,7 +121,6 @@ proof fn distributes_by_power(a: u8, b: u8, n: Int) {
   require n >= 0
   claim product(a ^ b, exp(n)) == product(a, exp(n)) ^ product(b, exp(n))
 
-  is_the_recorders_field()
   if n > 0 {
     distributes_by_power(a, b, n - 1)
     exponents_add(n - 1, 1)

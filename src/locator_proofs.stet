@@ -102,7 +102,6 @@ proof fn weights_combine(sum: [u8], a: [u8], b: [u8], factor: u8, syndromes: [u8
     field.distributes(a[last], product(lowest, factor), syndrome)
     field.distributes(higher, product(lowest, syndrome), factor)
     field.associates(lowest, factor, syndrome)
-    field.associates(lowest, syndrome, factor)
     regroup(
       weighed(a[..last], syndromes, start + 1),
       product(higher, factor),

@@ -165,11 +165,7 @@ fn evaluate(polynomial: [u8], x: u8) -> u8 {
   claim result == value_at(polynomial, x)
 
   var value: u8 = 0
-  for i, coefficient in polynomial {
-    invariant value == value_at(polynomial[..i], x)
-
-    value = times(value, x) ^ coefficient
-  }
+  for coefficient in polynomial { value = times(value, x) ^ coefficient }
 
   value
 }

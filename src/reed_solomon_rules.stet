@@ -32,5 +32,4 @@ pub proof fn codewords_are_far_apart(a: [u8], b: [u8]) {
   errors_make_syndromes(a, b)
   distance_counts_errors(a, b)
   few_errors_show(difference(a, b), 112, 32)
-  prove every at in 0..a.size { difference(a, b)[at] == 0 and a[at] == b[at] }
 }

@@ -57,17 +57,12 @@ proof fn division_is_right(polynomial: [u8], root: u8, x: u8) {
     spec rest = value_at(higher, root)
     spec part = value_at(quotient(higher, root), x)
     division_is_right(higher, root, x)
-    prove quotient(polynomial, root) == quotient(higher, root) + [rest]
     prove value_at(quotient(polynomial, root), x) == product(part, x) ^ rest
     field.distributes(product(part, x ^ root), rest, x)
     field.distributes(product(part, x), rest, x ^ root)
-    field.distributes(x, root, rest)
     field.associates(part, x ^ root, x)
-    field.associates(part, x, x ^ root)
     spec top = product(product(part, x), x ^ root)
     spec lowest = polynomial[higher.size]
-    prove value_at(polynomial, x) == (top ^ product(rest, x)) ^ lowest
-    prove value_at(polynomial, root) == product(rest, root) ^ lowest
     prove (top ^ (product(rest, x) ^ product(rest, root))) ^ (product(rest, root) ^ lowest)
       == (top ^ product(rest, x)) ^ lowest by bits
   }
@@ -77,7 +72,7 @@ proof fn other_roots_stay(polynomial: [u8], place: Int) {
   require polynomial.size > 0, polynomial[0] != 0, 0 <= place < 255, is_root(polynomial, place)
 
   spec others = quotient(polynomial, point(place))
-  claim others.size > 0 and others[0] != 0 by { unfold value_at(polynomial[..1], point(place)) 2 }
+  claim others.size > 0 and others[0] != 0
   claim every other in 0..255 {
     if other != place and is_root(polynomial, other) { is_root(others, other) }
   } by {
@@ -110,7 +105,7 @@ proof fn degree_limits_roots(polynomial: [u8], size: Int) {
   }
 }
 
-// If it were zero, the quotient would have more roots than its degree allows.
+// No root is repeated, so Forney's algorithm never divides by zero.
 proof fn scale_is_not_zero(locator: [u8], size: Int, place: Int) {
   require has_all_roots(locator, size), 0 <= place < size, is_root(locator, place)
   claim scale_at(locator, place) != 0
@@ -118,8 +113,9 @@ proof fn scale_is_not_zero(locator: [u8], size: Int, place: Int) {
   spec others = quotient(locator, point(place))
   other_roots_stay(locator, place)
   degree_limits_roots(others, size)
+
+  // With this root too, the quotient would have every root that the locator has.
   if is_root(others, place) { root_counts_compare(locator, others, size) }
-  power_of_point(place, 112)
   field.has_no_zero_divisors(value_at(others, point(place)), point(112 * place))
 }
 
@@ -133,10 +129,7 @@ proof fn roots_cover_errors(locator: [u8], errors: [u8]) {
     }
   }
 
-  if errors.size > 0 {
-    roots_cover_errors(locator, errors[1..])
-    prove every at in 1..errors.size { errors[at] == errors[1..][at - 1] }
-  }
+  if errors.size > 0 { roots_cover_errors(locator, errors[1..]) }
 }
 
 proof fn correction_is_the_error(locator: [u8], errors: [u8], syndromes: [u8], at: Int) {
@@ -171,12 +164,12 @@ proof fn corrections_restore(sent: [u8], word: [u8], locator: [u8], syndromes: [
   spec errors = difference(sent, word)
   errors_make_syndromes(sent, word)
   distance_counts_errors(sent, word)
-  prove explains(errors, syndromes)
+
+  // The degree is at most 16, which leaves at least 16 runs of syndromes that the locator cancels.
   prove locator.size - 1 <= error_count(errors)
   cancels_every_error(locator, errors, syndromes, 16)
   prove every at in 0..word.size { errors[at] == 0 or is_root(locator, word.size - 1 - at) } by {
     field.has_no_zero_divisors(errors[at], value_at(locator, point(word.size - 1 - at)))
-    prove filtered(errors, locator)[at] == 0
   }
 
   roots_cover_errors(locator, errors)
