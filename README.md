@@ -1,6 +1,6 @@
 # Files From Slipping Bits
 
-A TCP server that recovers files from a recorder's raw playback, even where its bits slip or invert. You send it the playback, and it answers with the finished files and the byte ranges to play again.
+A TCP server that recovers files from a recorder's raw playback, even where its bits slip or invert, and repairs wrong bits if the recorder sends Reed-Solomon check bytes. You send it the playback, and it answers with the finished files and the byte ranges to play again.
 
     stet build
     tmp/main --listen 127.0.0.1:9000
@@ -11,9 +11,13 @@ To see it work, have the demo orbiter play a file over a bad link, and replay wh
 
 | Option | Default | Meaning |
 |-|-|-|
-| `--frame-size` | 1115 | The bytes in a frame, without its marker: 11 to 2048 |
+| `--frame-size` | 1115 | The bytes in a frame, without its marker or check bytes: 11 to 2048 |
+| `--rs-depth` | None | N, from 1 to 8, says that 32×N check bytes follow each frame. The frame's size must then be a multiple of N, and at most 223×N |
+| `--randomized` | Off | The bytes between markers are randomized. It works with or without `--rs-depth` |
 | `--apid` | 100 | The application id of the packets that carry files |
 | `--quota-mib` | 1024 | The memory that one caller's unfinished and uncollected files may take, with 1 KiB for every file that it has ever sent. Finishing a file briefly takes its size again |
+
+A bad option is explained, and the server exits with code 2 without listening.
 
 There's no sign-in or encryption, so listen only on a network that you trust. Callers share the process's memory, so allow three quotas of it for each caller that's connected at once.
 
@@ -39,6 +43,8 @@ A report has these lines. Numbers are decimal, except that CRC is a file's CRC-3
 
 A break is a good frame whose count isn't one more than that of the last good frame on its channel. It warns that frames may be missing, and with them whole files that the report can't name. Channel 63 has no breaks. A loss before a channel's first good frame, or after its last, makes no break, so only `want` makes sure of a file.
 
+With `--rs-depth`, and only then, every `done` line ends with ` repaired=R corrected=C`, which shows a link getting worse before it costs frames. R counts this playback's good frames whose blocks needed repair, and C the bytes changed in those blocks, check bytes included. Markers and bad frames add to neither. Like the other counts, they start afresh after `end`, and not after `report`.
+
 Read each report before you send much more, since the server doesn't read while it waits to send.
 
 The segment or `want` that takes a connection over its quota is the last that has any effect. From then on, playback and `want` are discarded in silence. The next `report` or `end` is answered with the finished files, and then `error over quota` in place of the other lines. So is an `end` whose last hunt goes over the quota.
@@ -49,14 +55,25 @@ The server closes the connection after `error bad command`, `error over quota`, 
 
 Each byte's highest bit comes first, and numbers are big-endian. Frames and packets follow CCSDS's AOS frames and space packets. The numbers in brackets are sizes in bits.
 
-- **The stream** is the marker `1ACFFC1D` and a frame, over and over.
+- **The stream** is the marker `1ACFFC1D` and a block, over and over. A block is a frame and its check bytes, if any.
 - **A frame** has the version, 1 (2), a spacecraft (8), a channel (6), that channel's frame count (24), unused bits (13), a pointer (11), data, and a CRC-16 of all that (polynomial `1021`, starting from `FFFF`). The pointer is the offset in the data of the first packet that starts there. It's `7FF` if none does, and `7FE` if the data is filler, as all of channel 63's is.
 - **A packet** has unused bits (5), an application id (11), unused bits (16), its payload's size in bytes less one (16), and the payload. A channel's packets lie end to end across its frames.
 - **A segment** is a payload that carries part of a file. It has the file's id (32), size (32) and CRC-32 as in zip (32), then an offset (32), and the file's bytes from there.
 
+### Check bytes and the randomizer
+
+- **Codewords.** With a depth of N, byte k of a block, counting from 0, belongs to codeword k mod N. So each codeword ends with its 32 check bytes. One that's shorter than 255 bytes begins with zeros that aren't sent, and that no repair may change.
+- **The code** is CCSDS's RS(255,223). Its field has the polynomial x⁸+x⁷+x²+x+1, with α = x. Its generator's roots are α^(11j), for j from 112 to 143. A codeword's first byte is its highest coefficient.
+- **Every byte is in the dual basis.** The elements α⁷ down to α⁰ are sent as `8D EF EC 86 FA 99 AF 7B`, and a sum of them as the XOR of those.
+- **The randomizer** XORs the whole block, but not the marker, with a sequence that restarts at each block. Its first eight bits are ones, and each later bit is the XOR of those 1, 3, 5 and 8 places before it. It begins `FF480EC09A`.
+
+The server undoes any inversion, and then the randomizer. Then it repairs each codeword that's within 16 bytes of a valid one. If any isn't, the frame is bad, even if its CRC passes. Otherwise the repaired frame is checked like any other, CRC included, and if it passes it's a good frame in every way.
+
 ## Alignment
 
-1. **Hunting.** The server tries every bit for an exact marker, upright or inverted, with a good frame behind it. That starts an alignment with a confidence of 1.
+Nothing is decided about a position until its whole block has come. The next marker is due just after the block.
+
+1. **Hunting.** The server tries every bit for a marker, upright or inverted, with a good frame behind it. With `--rs-depth` the marker may have three wrong bits, and without it has to be exact. That starts an alignment with a confidence of 1.
 2. **Locked.** The alignment is healthy, and the server looks only where the next frame is due. A good frame adds a point, up to 4, and a bad one takes one away. The marker may have three wrong bits, and may invert.
 3. **Coasting.** If neither a marker nor a good frame is there, the server keeps checking where frames are due, but also hunts in between.
 
@@ -64,26 +81,30 @@ At a confidence of 0, the alignment is lost. A hunt goes back to the last good f
 
 ## What's proved
 
-These hold for every input, in calls that don't panic. A panic would end only that connection. The numbers are those of the rules in NOTES.md. Rules 5 to 7 are about the playback up to the point where a connection goes over its quota.
+These hold for every input and with any of the options, in calls that don't panic. A panic would end only that connection. The numbers are those of the rules in NOTES.md. Rules 5 to 7 are about the playback up to the point where a connection goes over its quota.
 
-1. **Data can't break a healthy alignment.** What happens to it depends only on the marker and the frame that are due in your stream. A good frame there is kept. If its marker is spoiled, it's tried only in the polarity of the marker before. The alignment stays healthy unless that frame is bad, and either has no marker or takes the last point. At `end` it stays healthy, and yields nothing more, if as much as has come of the next marker could be one.
+1. **Data can't break a healthy alignment.** What happens to it depends only on the marker and the block that are due in your stream. A good frame there is kept. If its marker is spoiled, it's tried only in the polarity of the marker before. The alignment stays healthy unless that frame is bad, and either has no marker or takes the last point. At `end` it stays healthy, and yields nothing more, if as much as has come of the next marker could be one.
 2. **Fragments aren't joined across a missing frame.** A fragment is only ever continued by its channel's frame with the next count, and none outlasts a gap between good frames. Every frame that's found is cut into packets, in order. A packet starts where the pointer or the packet before it says, has the size in its header, and comes out with the frame that completes it.
 3. **The division among reads makes no difference** to what the server holds after a `data` command, or to whether it's over the quota.
 4. **A file is whole.** It has its label's size, and each byte is one that its segments brought for that offset. Its CRC-32 is checked at run time for every file. A file whose bytes have all come is withheld only if it fails, and is otherwise finished once.
 5. **Just the missing bytes are asked for.** Every segment in your application's packets reaches the file with its label, and no other. A report lists each unfinished file that the server knows of once, with exactly the bytes that the server doesn't hold, as ranges that are in order and don't touch. A file that lost all of its packets isn't known, and so isn't asked for, unless you `want` it. A `want` loses nothing.
-6. **Intact frames aren't overlooked, unless rule 1 wins.** An intact frame has an exact marker and a good check. Only a healthy alignment can hide one: by going on to a good frame that's due, with at most three bad ones in between, or by lasting until `end`. An alignment that stops being healthy starts a hunt, which goes back to the last good frame. An intact frame's packets can still be lost, since a gap drops every packet that spans it.
+6. **Intact frames aren't overlooked, unless rule 1 wins.** An intact frame is a good one, after any repair, behind a marker that a hunt accepts. Only a healthy alignment can hide one: by going on to a good frame that's due, with at most three bad ones in between, or by lasting until `end`. An alignment that stops being healthy starts a hunt, which goes back to the last good frame. An intact frame's packets can still be lost, since a gap drops every packet that spans it.
 7. **Every break is counted, and nothing else is.** A report's number of breaks is just that of the good frames found since the last `end`. If it's 0, the counts run on one by one between any two good frames of a channel other than 63.
 8. **The quota costs no finished file.** No playback or `want` removes or changes a file that's waiting for you, and the next report has them all. No segment or `want` reaches a file once the quota has been passed. A report ends in the quota's error just when that has happened, and only after each of its files' bytes have been sent.
 9. **The files at the quota don't depend on the division.** Playback in two parts, be they reads or `data` commands, leaves the server just as it does in one, even if the quota is passed partway through.
+10. **A block with at most 16 wrong bytes in each codeword is repaired to the frame that was sent,** whatever the CRC of its damaged bytes. The number of bytes corrected is just the number that were wrong. This is proved of the decoder itself, in the field and the code that are described above, and so is that it never panics on a codeword. Which blocks are read, and in which polarity, is up to the markers, as in rules 1 and 6.
+11. **A block that can't be repaired gives no frame,** and files are made only from frames. Every frame that's found comes from valid codewords, each within 16 bytes of what arrived. That a repaired codeword is valid is checked on every repair.
 
-Frames are also proved to be your stream's own bits, at any position and in either polarity, and the headers of frames, packets and segments to be read as laid out above.
+Blocks are also proved to be your stream's own bits, at any position and in either polarity, and the headers of frames, packets and segments to be read as laid out above.
 
 ### Where the proofs stop
 
 - A good frame is one that passes its CRC-16, as about one damaged frame in 65,536 does. That the CRC-16 is the right one is only tested, against Python's and a plain version.
+- Worse damage can bring a codeword within 16 bytes of another valid one. That's very rare with noise, but usual for a full-size block that's inverted or read a few whole bytes out of place. Only the frame's own checks, and then the file's CRC-32, can catch it.
+- The randomizer's sequence is only tested, against a plain version, for the whole of the largest block.
 - A frame that's cut out of the stream cleanly shows only in its channel's count. If the counts still follow on, only the file's CRC-32 can catch it.
 - Each layer is proved a call at a time, and so are the hand-overs between layers. That nothing else disturbs a layer between its calls is only tested. That a whole noisy playback costs just its damaged packets, and that replays finish the files, is too.
-- The proofs say what's in a report's lists. Its text, the order of its partial files and the other counts on its `done` line are only tested, and so are reading commands, the rest of starting a new playback after `end`, the quota's sums and the other limits. So are the silence over the quota, the order in which files are sent, and that closing the connection doesn't cut them off.
-- That nothing panics, and that commands don't slow down as a connection ages, are only tested.
+- The proofs say what's in a report's lists. Its text, the order of its partial files and the other counts on its `done` line, including the totals of repairs, are only tested, and so are reading options and commands, the rest of starting a new playback after `end`, the quota's sums and the other limits. So are the silence over the quota, the order in which files are sent, and that closing the connection doesn't cut them off.
+- That nothing else panics, and that commands don't slow down as a connection ages, are only tested.
 
-The tests use two recorders of our own, and no real mission's data.
+The tests use two recorders of our own and the owner's samples of a codeword and a block, but no real mission's data.
