@@ -15,8 +15,10 @@ None.
 9. The files that I get at the quota are the same however my stream is divided among reads and `data` commands.
 10. A block with at most 16 wrong bytes in each codeword is repaired to just the frame that was sent, even if its damage passes the CRC.
 11. A block that can't be repaired gives no byte to any file.
+12. Each finished file is sent once, and in the order that the files were finished, whether or not I asked for it.
+13. After `follow`, I never have to send another command to get a file that's finished.
 
-Each of them holds with `--rs-depth`, `--randomized`, both or neither.
+Each of them holds with `--rs-depth`, `--randomized`, both or neither. Rules 1 to 12 hold with or without `follow`.
 
 ## Other rules
 - The layout in README.md is the recorder's. The server doesn't detect a randomizer or check bytes: the options say what every caller sends.
@@ -36,13 +38,16 @@ Each of them holds with `--rs-depth`, `--randomized`, both or neither.
 - There's no command to drop a partial file.
 - A file is handed over once on a connection. Its later segments are ignored.
 - A file that lost all of its packets is listed only if the caller named it with `want`. Wanting an empty file finishes it.
-- Finished files are reported in the order that they were finished, and partial ones in the order that they were first seen.
+- Partial files are reported in the order that they were first seen.
+- After `follow`, a file is handed over at the byte of playback that finishes it, and is sent before the server reads more, even partway through a `data` command. Waiting for the command's end would let the division decide what fits in the quota, against rules 3 and 9. Files that one byte finishes, such as those in one frame, count toward the quota together.
+- `follow` doesn't start a last hunt. A file that only the last hunt finds isn't finished until `end`, and comes in its report.
 - Closing the connection isn't an `end`, and gets no report.
-- A caller may be silent for ten minutes, even with a report unread. If that report is too large for the network's buffers, the caller is then reset with no message.
+- A caller may be silent for ten minutes, even with a report or a followed file unread. If that's too large for the network's buffers, the caller is then reset with no message.
 - A command's line may have 256 bytes.
 - The quota counts the bytes held, plus 128 for each piece of an unfinished file, and 1,024 for each file that the connection has seen.
-- The segment or `want` that goes over the quota is the last that has any effect, and may finish its file. The server then discards playback and ignores `want`, in silence.
-- The next `report` or `end` after that, or the `end` whose last hunt went over, gets the finished files and `error over quota`, and the connection closes. The error stands in for the rest of the report, so rules 5 and 7 don't apply: any file that wasn't handed over has to be played again.
+- The segment or `want` that goes over the quota is the last that has any effect, and may finish its file. After `follow`, that file is sent like any other. The server then discards playback and ignores `want`, in silence.
+- A `follow` over the quota still gets the files that are waiting, and no error. The connection stays over the quota.
+- The next `report` or `end` after that, or the `end` whose last hunt went over, gets any files that are waiting and `error over quota`, and the connection closes. The error stands in for the rest of the report, so rules 5 and 7 don't apply: any file that wasn't handed over has to be played again.
 - After `error over quota` the server closes its own side, and discards what comes until the caller closes too or is silent for ten minutes. So sending a little more doesn't cut the files off.
-- A bad line, ten minutes of silence or a shutdown gets its own error and no files, even over the quota.
+- A bad line, ten minutes of silence or a shutdown gets its own error and none of the files that are waiting, even over the quota.
 - If the whole process runs short of memory, the connection that needs more is reset with no message.
