@@ -389,6 +389,61 @@ test "the other errors are the same over the quota" with scenarios {
   })
 }
 
+const full_count =
+  "done frames=3 damaged=0 alignments=1 segments=3 malformed=0 corrupt=0 breaks=0\n"
+
+test "after follow, files come unasked, and no report repeats them" with scenarios {
+  frames = three_frames()
+  with_frame_size("1115", () => {
+    expect send("a", "follow\n") == ""
+    expect send("a", data_command(marked(frames[..1]))) == handed_over(1, 1083)
+    expect send("a", data_command(marked(frames[1..])))
+      == handed_over(2, 1083) + handed_over(3, 1083)
+    expect send("a", "end\n") == full_count
+  })
+}
+
+test "follow is answered with the waiting files, and a second one changes nothing" with scenarios {
+  frames = three_frames()
+  with_frame_size("1115", () => {
+    expect send("a", data_command(marked(frames[..2]))) == ""
+    expect send("a", "follow\n") == all_handed_over(2, 1083)
+    expect send("a", concat(["follow\n", data_command(marked(frames[2..])), "report\n"]))
+      == handed_over(3, 1083) + full_count
+  })
+}
+
+test "a followed file comes with its last byte, and not again in the next playback" with scenarios {
+  playback = marked(three_frames())
+  with_frame_size("1115", () => {
+    expect send("a", concat(["follow\n", data_command(playback[..1118])])) == ""
+    expect send("a", data_command(playback[1118..1119])) == handed_over(1, 1083)
+    expect send("a", "end\n")
+      == "done frames=1 damaged=0 alignments=1 segments=1 malformed=0 corrupt=0 breaks=0\n"
+    expect send("a", data_command(playback)) == handed_over(2, 1083) + handed_over(3, 1083)
+    expect send("a", "end\n") == full_count
+  })
+}
+
+test "after follow, a want sends an empty file, and only a report tells of another" with scenarios {
+  with_frame_size("1115", () => {
+    expect send("a", "follow\nwant 9 0 0\n") == "file 9 0 00000000\n\n"
+    expect send("a", "want 5 10 1\n") == ""
+    expect send("a", "report\n") == "partial 5 10 00000001\nreplay 5 0 10\n{empty_report}"
+  })
+}
+
+test "follow is for one connection, and takes no other word" with scenarios {
+  with_frame_size("1115", () => {
+    expect send("a", "follow\n") == ""
+    expect send("b", data_command(marked(three_frames()[..1]))) == ""
+    expect send("a", "") == ""
+    reply = write_bytes("b", "follow now\n", 1s)
+    expect reply.bytes() == "error bad command\n"
+    expect reply.is_closed()
+  })
+}
+
 test "callers who send halves of one file at once don't see each other's" with scenarios {
   with_server(() => {
     replies = simulate(only: [], () => tasks.map_index(2, i => {

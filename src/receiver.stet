@@ -32,10 +32,11 @@ pub data Report {
   is_over_quota: Bool,    // if so, the rest of the playback was ignored, and only `files` is of use
 }
 
-// Only the settings and the assembler last from one playback to the next.
+// Only the first three fields last from one playback to the next.
 pub type Receiver {
   settings: Settings,
   assembler: Assembler,
+  is_following: Bool = false,  // if so, files are handed over without waiting for a report
   synchronizer: Synchronizer,
   continuity: Continuity = Continuity(),
   extractor: Extractor = Extractor(),
@@ -48,14 +49,15 @@ pub fn Receiver.new(settings: Settings) -> Receiver {
 }
 
 // Takes the playback's next bytes. They go in one at a time, so that no layer can tell where one
-// read ended and the next began.
-pub fn Receiver.feed(edit self, bytes: [u8]) {
+// read ended and the next began. Returns the files that are handed over to a caller who follows.
+pub fn Receiver.feed(edit self, bytes: [u8]) -> List<File> {
   claim identical(after_bytes(old self, bytes), some(self))
 
   // Nothing has any effect once the quota is passed, even later in the same read.
   claim if (old self).is_over_quota() { identical(self, old self) }
   claim has_kept_files(old self, self)
 
+  var files = List<File>()
   for at, byte in bytes {
     invariant identical(after_bytes(old self, bytes[..at]), some(self))
     invariant has_kept_files(old self, self)
@@ -63,11 +65,16 @@ pub fn Receiver.feed(edit self, bytes: [u8]) {
     if @is_over_quota() {
       proof division_is_ignored(old self, bytes[..at], bytes[at..])
       proof excess_is_ignored(self, bytes[at..])
-      return
+      return files
     }
 
     @push(byte)
+
+    // This can't wait for the last byte, or the division would decide what fits in the quota.
+    if @is_following { files.append(@assembler.collect()) }
   }
+
+  files
 }
 
 // No finished file that was waiting to be handed over has been lost, changed or moved.
@@ -80,6 +87,7 @@ fn after_byte(receiver: Receiver, byte: u8) -> Receiver? {
   if receiver.is_over_quota() { return receiver }
   var next = receiver
   next.push(byte)
+  if next.is_following { _ = next.assembler.collect() }
   next
 }
 
@@ -183,8 +191,9 @@ fn Receiver.accept_frame(edit self, found: Found) {
   }
 }
 
-// Makes a file known, so that it's asked for even if none of its packets arrive.
-pub fn Receiver.want(edit self, label: Label) {
+// Makes a file known, so that it's asked for even if none of its packets arrive. That finishes an
+// empty one, which is returned if the caller follows.
+pub fn Receiver.want(edit self, label: Label) -> List<File> {
   claim has_kept_files(old self, self)
   claim if (old self).is_over_quota() {
     identical(self, old self)
@@ -198,8 +207,15 @@ pub fn Receiver.want(edit self, label: Label) {
     }
   }
 
-  if @is_over_quota() { return }
+  if @is_over_quota() { return [] }
   _ = @assembler.add(Segment { label, offset: 0, data: [] })
+  if @is_following { @assembler.collect() } else { [] }
+}
+
+// Hands over the files that are waiting. From now on, `feed` and `want` hand over their own.
+pub fn Receiver.follow(edit self) -> List<File> {
+  @is_following = true
+  @assembler.collect()
 }
 
 // Once this is true it stays true, and no later segment or `want` has any effect.

@@ -100,7 +100,7 @@ test "exactly the damaged packets are asked for, and their replay finishes the f
   sent = packets_of_all(originals)
   (playback, is_damaged) = noisy_playback(sent, layout, edit rng)
   var receiver = Receiver(Settings { ..settings, layout })
-  receiver.feed(playback)
+  _ = receiver.feed(playback)
   first = receiver.end_playback()
 
   var asked = List<(Int, Int)>(), resent = List<List<u8>>()
@@ -119,7 +119,7 @@ test "exactly the damaged packets are asked for, and their replay finishes the f
   runs = is_damaged.chunks_by(is_hit => is_hit).count(run => not run[0])
   expect first.breaks == runs - 1
 
-  receiver.feed(clean_playback(resent, layout))
+  _ = receiver.feed(clean_playback(resent, layout))
   second = receiver.end_playback()
   expect second.replays.is_empty()
   expect second.files.map(file => file.label) == first.replays.map(replay => replay.label)
@@ -133,8 +133,8 @@ test "the report is the same however the playback is divided" {
     noisy_playback(packets_of_all(List.filled_by(6, _ => random_file(edit rng))), layout, edit rng)
   var whole = Receiver(Settings { ..settings, layout })
   var divided = Receiver(Settings { ..settings, layout })
-  whole.feed(playback)
-  for part in playback.chunks(each(1, 7, 68, 500)) { divided.feed(part) }
+  _ = whole.feed(playback)
+  for part in playback.chunks(each(1, 7, 68, 500)) { _ = divided.feed(part) }
   expect divided.end_playback() == whole.end_playback()
 }
 
@@ -142,7 +142,7 @@ test "a packet isn't joined across the end of a playback" {
   playback = clean_playback(file_packets(1, "x".repeat(50), 0, 50))
   var receiver = Receiver(settings)
   for one_frame in playback.chunks(68) {
-    receiver.feed(one_frame)
+    _ = receiver.feed(one_frame)
     report = receiver.end_playback()
     expect report.sync_counts.frames == 1 and report.counts == Counts {}
   }
@@ -152,7 +152,7 @@ test "a last frame that a slip brought in early still finishes its file" {
   // The third frame loses two bytes, by when the alignment can outlast a bad frame.
   start = clean_playback(file_packets(1, "x".repeat(100), 0, 100))
   var receiver = Receiver(settings)
-  receiver.feed(start[..150] + start[152..] + clean_playback(file_packets(2, "last", 0, 4)))
+  _ = receiver.feed(start[..150] + start[152..] + clean_playback(file_packets(2, "last", 0, 4)))
   expect receiver.report().files.is_empty()
   report = receiver.end_playback()
   expect report.files.map(file => file.contents) == ["last".bytes]
@@ -171,7 +171,7 @@ test "files on two channels come through the smallest and the largest frames" {
   invert(edit bits)
 
   var receiver = Receiver(Settings { ..settings, layout: Layout { frame_size } })
-  receiver.feed(to_bytes(bits))
+  _ = receiver.feed(to_bytes(bits))
   expect receiver.end_playback().files.map(file => file.contents.utf8_lossy()) == originals
 }
 
@@ -180,7 +180,7 @@ test "other applications' packets are skipped, and bad segments and files are co
   altered[0][22] = 'X'
   sent = file_packets(1, "other", 0, 5, apid: 101) + [recorder.packet(100, "short")] + altered
   var receiver = Receiver(settings)
-  receiver.feed(clean_playback(sent))
+  _ = receiver.feed(clean_playback(sent))
   report = receiver.end_playback()
   expect report.files.is_empty()
   expect report.counts == Counts { segments: 1, malformed: 1, corrupt: 1 }
@@ -202,7 +202,7 @@ test "nonsense in and between frames doesn't stop a later file from arriving" (
 
   bits.append(to_bits(clean_playback(file_packets(1, "x".repeat(300), 0, 300))))
   var receiver = Receiver(settings)
-  receiver.feed(to_bytes(bits))
+  _ = receiver.feed(to_bytes(bits))
   expect receiver.end_playback().files.any(file => file.contents == "x".repeat(300).bytes)
 }
 
@@ -215,7 +215,7 @@ test "fragments aren't joined across a gap in the stream, even if the counts fol
   gap = each([true], List.filled(3000, false), damaged, damaged[..100])
 
   var receiver = Receiver(settings)
-  receiver.feed(to_bytes(recorder.stream([first[0]]) + gap + recorder.stream([second[1]])))
+  _ = receiver.feed(to_bytes(recorder.stream([first[0]]) + gap + recorder.stream([second[1]])))
   report = receiver.end_playback()
   expect report.sync_counts.frames == 2
   expect report.counts == Counts {} and report.replays.is_empty()
@@ -236,8 +236,8 @@ test "the segment that goes over the quota finishes its file, and the next in it
   count = each(1..6)
   is_full = each(false, true)  // Using all of the quota isn't going over it.
   var receiver = Receiver(Settings { ..settings, quota: peak_for(count) - Int(not is_full) })
-  for part in clean_playback(tiny_files(9)).chunks(each(1, 7, 68, 1000)) { receiver.feed(part) }
-  receiver.want(Label { id: 99, size: 0, checksum: 0 })
+  for part in clean_playback(tiny_files(9)).chunks(each(1, 7, 68, 1000)) { _ = receiver.feed(part) }
+  _ = receiver.want(Label { id: 99, size: 0, checksum: 0 })
   report = if each(false, true) { receiver.report() } else { receiver.end_playback() }
   expect report.is_over_quota
   expect report.file_ids() == List.filled_by(count + Int(is_full), i => i + 1)
@@ -245,7 +245,10 @@ test "the segment that goes over the quota finishes its file, and the next in it
 
 test "the want that goes over the quota finishes an empty file" {
   var receiver = Receiver(Settings { ..settings, quota: 2 * 1024 })
-  for id in 1..=5 { receiver.want(Label { id: u32(id), size: 0, checksum: 0 }) }
+  for id in 1..=5 {
+    _ = receiver.want(Label { id: u32(id), size: 0, checksum: 0 })
+  }
+
   report = receiver.report()
   expect report.is_over_quota and report.file_ids() == [1, 2, 3]
 }
@@ -256,9 +259,9 @@ test "a noisy playback gives the same files at the quota however it's divided" {
   (playback, _) = noisy_playback(tiny_files(60), layout, edit rng)
   count = 1 + rng.below(10)
   var unlimited = Receiver(Settings { ..settings, layout })
-  unlimited.feed(playback)
+  _ = unlimited.feed(playback)
   var limited = Receiver(Settings { ..settings, layout, quota: peak_for(count) - 1 })
-  for part in playback.chunks(each(1, 7, 500, playback.size)) { limited.feed(part) }
+  for part in playback.chunks(each(1, 7, 500, playback.size)) { _ = limited.feed(part) }
   report = limited.end_playback()
   expect report.is_over_quota and report.files == unlimited.end_playback().files[..count]
 }

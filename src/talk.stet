@@ -2,6 +2,7 @@
 import net
 import tasks
 import server/listener
+import ./files { File }
 import ./receiver { Receiver, Report, Settings }
 import ./segment { Label }
 
@@ -27,12 +28,13 @@ pub fn options(quota: Int) -> listener.Options {
 
 type OverQuota {}
 
-type Command = data(Size) | want(Label) | report | end
+type Command = data(Size) | want(Label) | follow | report | end
 
 fn parse_command(line: [u8]) -> Command? {
   match (try line.utf8()).words().list() {
     ["data", size] => :data(try Size.of(try size.parse_digits(10)))
     ["want", id, size, checksum] => :want(try parse_label(id, size, checksum))
+    ["follow"] => :follow
     ["report"] => :report
     ["end"] => :end
     else => none
@@ -75,7 +77,8 @@ fn run_commands(edit connection: listener.Connection, settings: Settings) {
     command = parse_command(line) else return connection.send("error bad command\n")
     match command {
       :data(size) => receive_playback(edit connection, edit session, size)
-      :want(label) => session.want(label)
+      :want(label) => send_files(edit connection, session.want(label))
+      :follow => send_files(edit connection, session.follow())
       :report => send_report(edit connection, session.report())
       :end => send_report(edit connection, session.end_playback())
     }
@@ -101,7 +104,7 @@ fn receive_playback(edit connection: listener.Connection, edit session: Receiver
     spec earlier = connection.consumed[start..]
     bytes = connection.read_some(min(left, max_read_size))
     proof receiver.division_is_ignored(old session, earlier, bytes)
-    session.feed(bytes)
+    send_files(edit connection, session.feed(bytes))
     left -= bytes.size
   }
 }
@@ -116,14 +119,23 @@ fn send_report(edit connection: listener.Connection, report: Report) {
     }
   }
 
-  for file in report.files {
-    connection.send("file {label_text(file.label)}\n")
-    connection.send(file.contents)
-    connection.send("\n")
-  }
-
+  for file in report.files { send_file(edit connection, file) }
   if report.is_over_quota { fail OverQuota {} }
   connection.send(summary(report))
+}
+
+// Sends files outside a report. They're flushed, since the listener holds output back for as long
+// as input keeps coming.
+fn send_files(edit connection: listener.Connection, files: [File]) {
+  if files.is_empty() { return }
+  for file in files { send_file(edit connection, file) }
+  connection.flush()
+}
+
+fn send_file(edit connection: listener.Connection, file: File) {
+  connection.send("file {label_text(file.label)}\n")
+  connection.send(file.contents)
+  connection.send("\n")
 }
 
 // The lines of a report that come after its files.
