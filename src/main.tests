@@ -444,6 +444,62 @@ test "follow is for one connection, and takes no other word" with scenarios {
   })
 }
 
+// Sends the playback in `data` commands of this size, reading as it goes, and returns what came.
+fn play_in_parts(connection: Str, playback: [u8], size: Size) -> Text {
+  commands = playback.chunks(size).map(part => data_command(part)).flatten()
+  commands.chunks(50_000).map(part => send(connection, part)).join("")
+}
+
+test "following keeps a long playback within the quota, even in one command" with scenarios {
+  playback = marked(numbered_frames(30, 100_000))
+  size = each(1119, playback.size)
+  with_frame_size("1115", () => {
+    expect send("a", "follow\n") == ""
+    expect play_in_parts("a", playback, size) == all_handed_over(30, 100_000)
+    expect send("a", "end\n")
+      == "done frames=2775 damaged=0 alignments=1 segments=3000 malformed=0 corrupt=0 breaks=0\n"
+  })
+}
+
+test "a caller who follows only hears of the quota from a report" with scenarios {
+  packets = recorder.file_packets(1, numbered_file(1, 1000), 0, 1000, 9, 1000)
+    + recorder.file_packets(2, numbered_file(2, 2_000_000), 0, 2_000_000, 9, 1000)
+  with_frame_size("1115", () => {
+    expect send("a", "follow\n") == ""
+    expect play_in_parts("a", marked(recorder.frames_of(packets, 1115)), 1119)
+      == handed_over(1, 1000)
+    expect_refusal("a", "report\n", "")
+  })
+}
+
+test "the followed files at the quota are the same however the data is divided" with scenarios {
+  // File 1023 goes over the quota, with the eight that were finished before it in its frame.
+  playback = marked(numbered_frames(2000, 100))
+  size = each(7, 1119, 5000, playback.size)
+  with_frame_size("1115", () => {
+    expect send("a", "follow\n") == ""
+    expect play_in_parts("a", playback, size) == all_handed_over(1023, 100)
+    expect_refusal("a", "end\n", "")
+  })
+}
+
+test "a follow over the quota gets the waiting files, and doesn't lift it" with scenarios {
+  playback = marked(numbered_frames(2000, 100))
+  with_frame_size("1115", () => {
+    expect send("a", data_command(playback)) == ""
+    expect send("a", "follow\n") == all_handed_over(933, 100)
+    expect send("a", concat([data_command(playback), "want 0 0 0\n"])) == ""
+    expect_refusal("a", "report\n", "")
+  })
+}
+
+test "after follow, the want that goes over the quota sends its file" with scenarios {
+  with_server(() => {
+    expect send("a", "follow\n{wants(1024)}want 1 0 0\nwant 2 0 0\n") == "file 1 0 00000000\n\n"
+    expect_refusal("a", "report\n", "")
+  })
+}
+
 test "callers who send halves of one file at once don't see each other's" with scenarios {
   with_server(() => {
     replies = simulate(only: [], () => tasks.map_index(2, i => {

@@ -265,3 +265,24 @@ test "a noisy playback gives the same files at the quota however it's divided" {
   report = limited.end_playback()
   expect report.is_over_quota and report.files == unlimited.end_playback().files[..count]
 }
+
+test "following gives the files of a report after every byte, however the playback is divided" {
+  layout = layouts[each(0..layouts.size)]
+  var rng = random.new(each(0..20))
+  (playback, _) =
+    noisy_playback(packets_of_all(List.filled_by(12, _ => random_file(edit rng))), layout, edit rng)
+  limited = Settings { ..settings, layout, quota: 1024 + rng.below(14_000) }
+  var asking = Receiver(limited), reported = List<File>()
+  for byte in playback {
+    expect asking.feed([byte]).is_empty()
+    reported.append(asking.report().files)
+  }
+
+  var following = Receiver(limited), followed = following.follow()
+  for part in playback.chunks(each(1, 7, 500, playback.size)) {
+    followed.append(following.feed(part))
+  }
+
+  expect followed == reported
+  expect following.end_playback() == asking.end_playback()
+}
