@@ -444,6 +444,50 @@ test "follow is for one connection, and takes no other word" with scenarios {
   })
 }
 
+test "a followed file comes without the rest of its data command" with scenarios {
+  command = data_command(marked(three_frames()))
+  with_frame_size("1115", () => {
+    expect send("a", concat(["follow\n", command[..1500]])) == handed_over(1, 1083)
+    expect send("a", command[1500..]) == handed_over(2, 1083) + handed_over(3, 1083)
+  })
+}
+
+test "after follow, a file that only the last hunt finds comes once, in its report" with scenarios {
+  frames =
+    [filler(2, 0), filler(2, 1), filler(2, 2), copy filler(2, 3)[2..]] + numbered_frames(1, 100)
+  with_frame_size("1115", () => {
+    expect send("a", concat(["follow\n", data_command(marked(frames))])) == ""
+    expect send("a", "end\nend\n")
+      == handed_over(1, 100)
+        + "done frames=4 damaged=1 alignments=2 segments=1 malformed=0 corrupt=0 breaks=0\n"
+        + empty_report
+  })
+}
+
+test "a followed file comes before the error for a bad line just behind it" with scenarios {
+  line = each("play", "x".repeat(300))
+  with_frame_size("1115", () => {
+    expect send("a", concat(["follow\n", data_command(marked(three_frames())), "{line}\n"]))
+      == "{all_handed_over(3, 1083)}error bad command\n"
+  })
+}
+
+test "silence and a shutdown get their errors after a followed file" with scenarios {
+  playback = marked(three_frames()[..1])
+  with_frame_size("1115", () => {
+    for (caller, size) in [("a", 1119), ("b", 2000), ("c", 1119)] {
+      expect send(caller, concat(["follow\ndata {size}\n", playback])) == handed_over(1, 1083)
+    }
+
+    wait(9m)
+    expect send("c", "want 9 0 0\n") == "file 9 0 00000000\n\n"
+    wait(2m)
+    for caller in ["a", "b"] { expect send(caller, "") == "error idle\n" }
+    send_sigterm()
+    expect send("c", "") == "error shutting down\n"
+  })
+}
+
 // Sends the playback in `data` commands of this size, reading as it goes, and returns what came.
 fn play_in_parts(connection: Str, playback: [u8], size: Size) -> Text {
   commands = playback.chunks(size).map(part => data_command(part)).flatten()
@@ -524,6 +568,7 @@ type Action =
   | malformed
   | count_from(Offset)
   | want(Which)
+  | follow
   | report
   | end
 
@@ -534,6 +579,7 @@ type Model {
   arrived: Map<Which, List<u8?>> = Map(),
   finished: Set<Which> = Set(),
   uncollected: Text = "",
+  is_following: Bool = false,
   frames: Int = 0,
   malformed: Int = 0,
   corrupt: Int = 0,
@@ -564,6 +610,11 @@ fn Model.add(edit self, which: Which, offset: Int, data: [u8]) {
   }
 }
 
+// What comes after any command but `report` and `end`.
+fn Model.unasked(edit self) -> Text {
+  if @is_following { replace(edit @uncollected, "") } else { "" }
+}
+
 fn Model.report(edit self) -> Text {
   var text = replace(edit @uncollected, "")
   for which, bytes in @arrived {
@@ -591,7 +642,7 @@ fn Model.play(edit self, packet: List<u8>) {
   @last_count = @count
   playback = marked(recorder.frames_of([packet], 82, first_count: @count))
   @count += 1
-  expect send("a", data_command(playback)) == ""
+  expect send("a", data_command(playback)) == @unasked()
 }
 
 fn Model.perform(edit self, action: Action) {
@@ -619,7 +670,11 @@ fn Model.perform(edit self, action: Action) {
     :count_from(count) => @count = count
     :want(which) => {
       @add(which, 0, [])
-      expect send("a", "want {label_of(which)}\n") == ""
+      expect send("a", "want {label_of(which)}\n") == @unasked()
+    }
+    :follow => {
+      @is_following = true
+      expect send("a", "follow\n") == @unasked()
     }
     :report => expect send("a", "report\n") == @report()
     :end => {
@@ -642,6 +697,10 @@ fn expect_agreement(actions: [Action]) {
 
 test "the reports agree with a plain model" (actions: Actions) with scenarios {
   expect_agreement(actions)
+}
+
+test "so does a connection that never follows" (actions: Actions) with scenarios {
+  expect_agreement(actions.filter(action => action is not :follow))
 }
 
 test "a report lists several files and ranges, in order" with scenarios {
@@ -726,6 +785,15 @@ test "a caller who waits two minutes to read a large file still gets it" with sc
     reply = send("a", "")
     expect reply.size == large_report.size
     expect reply == large_report
+  })
+}
+
+test "a follower who is slow to read loses nothing, and delays nobody" with scenarios {
+  with_server(() => {
+    send_without_reading("a", concat(["follow\n", data_command(large_playback()), "end\n"]))
+    wait(10m - 5s)
+    expect play("b", slipped_playback()) == slipped_report
+    expect send("a", "") == large_report
   })
 }
 
