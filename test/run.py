@@ -143,18 +143,25 @@ def numbered_files(count, size):
     return {i: random.Random(i).randbytes(size) for i in range(1, count + 1)}
 
 
-def play_files(caller, files):
+def frames_of_files(files):
     packets = (file_packets(i, contents, [(0, len(contents))]) for i, contents in files.items())
-    caller.send(frames(itertools.chain.from_iterable(packets)))
+    return frames(itertools.chain.from_iterable(packets))
+
+
+def play_files(caller, files):
+    caller.send(frames_of_files(files))
+
+
+def handed_over(files):
+    return b"".join(
+        b"file %d %d %08x\n%s\n" % (file_id, len(contents), binascii.crc32(contents), contents)
+        for file_id, contents in files.items()
+    )
 
 
 def expect_refusal(caller, files):
     """The rest of the conversation is these files and the quota's error."""
-    handed_over = b"".join(
-        b"file %d %d %08x\n%s\n" % (file_id, len(contents), binascii.crc32(contents), contents)
-        for file_id, contents in files.items()
-    )
-    assert caller.replies.read() == handed_over + b"error over quota\n"
+    assert caller.replies.read() == handed_over(files) + b"error over quota\n"
 
 
 def check_files_at_quota():
@@ -176,6 +183,32 @@ def check_late_readers_at_quota():
     for caller, files in waiting:
         caller.send([bytes(100)])
         expect_refusal(caller, files)
+
+
+def expect_followed(files, stream):
+    """These files come while the stream is sent, with no command after it, and only once."""
+    caller, expected = Caller(ADDRESS), handed_over(files)
+    caller.socket.sendall(b"follow\n")
+    with concurrent.futures.ThreadPoolExecutor(1) as pool:
+        sending = pool.submit(caller.send, stream)
+        assert caller.replies.read(len(expected)) == expected
+        sending.result()
+    assert caller.end()[:2] == ({}, {})
+
+
+def check_many_followers():
+    def follow(number):
+        files = numbered_files(30, 100_000 + number)
+        expect_followed(files, frames_of_files(files))
+
+    with concurrent.futures.ThreadPoolExecutor(8) as pool:
+        list(pool.map(follow, range(8)))
+
+
+def check_long_followed_command():
+    """One command's files are more than its connection may hold, so they can't wait for its end."""
+    files = numbered_files(100, 500_000)
+    expect_followed(files, [b"".join(frames_of_files(files))])
 
 
 def product(a, b):
@@ -316,6 +349,8 @@ def main():
         check_files_at_quota()
     with running_server("--quota-mib=1"):
         check_late_readers_at_quota()
+        check_many_followers()
+        check_long_followed_command()
     with running_server(STET_MEMORY="100M"):
         check_full_server()
         check_too_many_callers()
