@@ -68,10 +68,7 @@ pub fn Receiver.feed(edit self, bytes: [u8]) -> List<File> {
       return files
     }
 
-    @push(byte)
-
-    // This can't wait for the last byte, or the division would decide what fits in the quota.
-    if @is_following { files.append(@assembler.collect()) }
+    @push(byte, edit files)
   }
 
   files
@@ -85,9 +82,8 @@ spec fn has_kept_files(before: Receiver, after: Receiver) -> Bool {
 // One step of `feed`, in a form that a claim can call.
 fn after_byte(receiver: Receiver, byte: u8) -> Receiver? {
   if receiver.is_over_quota() { return receiver }
-  var next = receiver
-  next.push(byte)
-  if next.is_following { _ = next.assembler.collect() }
+  var next = receiver, files = List<File>()
+  next.push(byte, edit files)
   next
 }
 
@@ -109,7 +105,9 @@ proof fn excess_is_ignored(receiver: Receiver, bytes: [u8]) {
   claim identical(after_bytes(receiver, bytes), some(receiver))
 }
 
-fn Receiver.push(edit self, byte: u8) {
+// If the caller follows, the files that this byte finishes are handed over by adding them to
+// `files`.
+fn Receiver.push(edit self, byte: u8, edit files: List<File>) {
   claim @synchronizer.stream() == (old @synchronizer).stream() + [byte]
   claim has_kept_files(old self, self)
   claim last Synchronizer.push returned frames and Extractor.extract.calls.size == frames.size
@@ -121,11 +119,15 @@ fn Receiver.push(edit self, byte: u8) {
     and @continuity.frames == old @continuity.frames + frames_in(frames)
 
   frames = @synchronizer.push(byte)
+  if frames.is_empty() { return }  // Most bytes find none, so this is all that they cost.
   for done, found in frames {
     invariant @continuity.frames == old @continuity.frames + frames_in(frames[..done])
 
     @accept_frame(found)
   }
+
+  // This can't wait for the end of a read, or the division would decide what fits in the quota.
+  if @is_following { files.append(@assembler.collect()) }
 }
 
 spec fn frames_in(frames: [Found]) -> [Frame] { frames.map(found => found.frame) }
