@@ -114,6 +114,7 @@ pub type Assembler {
   // may be millions, so they're kept where a report doesn't go through them.
   finished: Set<Label> = Set(),
   pub readonly uncollected: List<File> = [],
+  pub readonly collected: ProofOnly<List<File>> = proof_only([]),  // in the order handed over
   held: Int = 0,  // the memory in pieces and in uncollected files
   // The most memory that has been in use. A quota is compared with this and not with what's in use
   // now, so that the verdict doesn't depend on where a read happened to end.
@@ -125,9 +126,14 @@ pub type Assembler {
   }
   // No file is both unfinished and finished.
   claim every label, _ in @partials { not @finished.has(label) }
+  // Each finished file has been handed over or is waiting, just once, and no other file has.
+  claim every label: Label {
+    (@collected + @uncollected).count(file => file.label == label) == Int(@finished.has(label))
+  }
 
 pub fn Assembler.new() -> Assembler {
   claim result.partials.is_empty() and result.finished.is_empty() and result.uncollected.is_empty()
+  claim result.collected.is_empty()
 
   Assembler {}
 }
@@ -176,7 +182,7 @@ pub fn Assembler.add(edit self, segment: Segment) -> Outcome {
     }
   }
 
-  claim @peak_held >= old @peak_held
+  claim @peak_held >= old @peak_held and @collected == old @collected
 
   label = segment.label
   if @finished.has(label) { return :accepted }
@@ -209,8 +215,10 @@ pub fn Assembler.add(edit self, segment: Segment) -> Outcome {
 // Hands over the files that have been finished since the last call.
 pub fn Assembler.collect(edit self) -> List<File> {
   claim result == old @uncollected and @uncollected.is_empty()
+  claim @collected == old @collected + result
   claim identical(@partials, old @partials) and identical(@finished, old @finished)
 
+  @collected = proof_only(@collected + @uncollected)
   @held -= @uncollected.sum(file => file.contents.size)
   replace(edit @uncollected, [])
 }

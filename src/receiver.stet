@@ -36,7 +36,8 @@ pub data Report {
 pub type Receiver {
   settings: Settings,
   assembler: Assembler,
-  is_following: Bool = false,  // if so, files are handed over without waiting for a report
+  // if so, files are handed over without waiting for a report
+  pub readonly is_following: Bool = false,
   synchronizer: Synchronizer,
   continuity: Continuity = Continuity(),
   extractor: Extractor = Extractor(),
@@ -45,6 +46,8 @@ pub type Receiver {
   claim @synchronizer.is_caught_up()
 
 pub fn Receiver.new(settings: Settings) -> Receiver {
+  claim result.handed_over().is_empty() and not result.is_following
+
   Receiver { settings, assembler: Assembler(), synchronizer: Synchronizer(settings.layout) }
 }
 
@@ -55,12 +58,12 @@ pub fn Receiver.feed(edit self, bytes: [u8]) -> List<File> {
 
   // Nothing has any effect once the quota is passed, even later in the same read.
   claim if (old self).is_over_quota() { identical(self, old self) }
-  claim has_kept_files(old self, self)
+  claim has_kept_files(old self, result, self) and is_follow_honored(old self, result, self)
 
   var files = List<File>()
   for at, byte in bytes {
     invariant identical(after_bytes(old self, bytes[..at]), some(self))
-    invariant has_kept_files(old self, self)
+    invariant has_kept_files(old self, files, self) and is_follow_honored(old self, files, self)
 
     if @is_over_quota() {
       proof division_is_ignored(old self, bytes[..at], bytes[at..])
@@ -68,22 +71,42 @@ pub fn Receiver.feed(edit self, bytes: [u8]) -> List<File> {
       return files
     }
 
-    @push(byte, edit files)
+    finished = @push(byte)
+    if not finished.is_empty() { files.append(finished) }  // Even an empty append takes time.
   }
 
   files
 }
 
-// No finished file that was waiting to be handed over has been lost, changed or moved.
-spec fn has_kept_files(before: Receiver, after: Receiver) -> Bool {
-  after.assembler.uncollected.starts_with(before.assembler.uncollected)
+// Every file that has been handed over, in order.
+pub spec fn Receiver.handed_over(self) -> [File] { @assembler.collected }
+
+// The finished files that have yet to be handed over, in order.
+pub spec fn Receiver.waiting(self) -> [File] { @assembler.uncollected }
+
+// Just `files` have been handed over, and no file that was waiting has been lost, changed or moved.
+spec fn has_kept_files(before: Receiver, files: [File], after: Receiver) -> Bool {
+  (earlier, later) = (before.waiting(), files + after.waiting())
+  after.handed_over() == before.handed_over() + files
+    and earlier.size <= later.size
+    and later[..earlier.size] == earlier
+}
+
+// A caller who follows has no file left waiting, and one who doesn't is handed none.
+spec fn is_follow_honored(before: Receiver, files: [File], after: Receiver) -> Bool {
+  after.is_following == before.is_following
+    and if before.is_following {
+      if before.waiting().is_empty() { after.waiting().is_empty() }
+    } else {
+      files.is_empty()
+    }
 }
 
 // One step of `feed`, in a form that a claim can call.
 fn after_byte(receiver: Receiver, byte: u8) -> Receiver? {
   if receiver.is_over_quota() { return receiver }
-  var next = receiver, files = List<File>()
-  next.push(byte, edit files)
+  var next = receiver
+  _ = next.push(byte)
   next
 }
 
@@ -105,11 +128,10 @@ proof fn excess_is_ignored(receiver: Receiver, bytes: [u8]) {
   claim identical(after_bytes(receiver, bytes), some(receiver))
 }
 
-// If the caller follows, the files that this byte finishes are handed over by adding them to
-// `files`.
-fn Receiver.push(edit self, byte: u8, edit files: List<File>) {
+// Returns the files that this byte finishes, if the caller follows.
+fn Receiver.push(edit self, byte: u8) -> List<File> {
   claim @synchronizer.stream() == (old @synchronizer).stream() + [byte]
-  claim has_kept_files(old self, self)
+  claim has_kept_files(old self, result, self) and is_follow_honored(old self, result, self)
   claim last Synchronizer.push returned frames and Extractor.extract.calls.size == frames.size
   claim before Extractor.extract(_, frame, follows_gap) {
     last Synchronizer.push returned frames and is_next_of(frames, frame, follows_gap)
@@ -119,15 +141,16 @@ fn Receiver.push(edit self, byte: u8, edit files: List<File>) {
     and @continuity.frames == old @continuity.frames + frames_in(frames)
 
   frames = @synchronizer.push(byte)
-  if frames.is_empty() { return }  // Most bytes find none, so this is all that they cost.
+  if frames.is_empty() { return [] }  // Most bytes find none, so this is all that they cost.
   for done, found in frames {
+    invariant Extractor.extract.calls.size == done
     invariant @continuity.frames == old @continuity.frames + frames_in(frames[..done])
 
     @accept_frame(found)
   }
 
   // This can't wait for the end of a read, or the division would decide what fits in the quota.
-  if @is_following { files.append(@assembler.collect()) }
+  @collect_if_following()
 }
 
 spec fn frames_in(frames: [Found]) -> [Frame] { frames.map(found => found.frame) }
@@ -151,7 +174,7 @@ fn Receiver.accept_frame(edit self, found: Found) {
   claim @continuity.frames == old @continuity.frames + [found.frame]
   claim @counts.repaired == old @counts.repaired + Int(found.corrected != 0)
   claim @counts.corrected == old @counts.corrected + found.corrected
-  claim has_kept_files(old self, self)
+  claim has_kept_files(old self, [], self)
 
   // The segment that goes over the quota is the last that has any effect.
   claim before Assembler.add(assembler, _) { assembler.peak_held <= (old self).settings.quota }
@@ -196,7 +219,7 @@ fn Receiver.accept_frame(edit self, found: Found) {
 // Makes a file known, so that it's asked for even if none of its packets arrive. That finishes an
 // empty one, which is returned if the caller follows.
 pub fn Receiver.want(edit self, label: Label) -> List<File> {
-  claim has_kept_files(old self, self)
+  claim has_kept_files(old self, result, self) and is_follow_honored(old self, result, self)
   claim if (old self).is_over_quota() {
     identical(self, old self)
   } else {
@@ -211,11 +234,21 @@ pub fn Receiver.want(edit self, label: Label) -> List<File> {
 
   if @is_over_quota() { return [] }
   _ = @assembler.add(Segment { label, offset: 0, data: [] })
+  @collect_if_following()
+}
+
+fn Receiver.collect_if_following(edit self) -> List<File> {
   if @is_following { @assembler.collect() } else { [] }
 }
 
 // Hands over the files that are waiting. From now on, `feed` and `want` hand over their own.
 pub fn Receiver.follow(edit self) -> List<File> {
+  claim @is_following and result == (old self).waiting() and @waiting().is_empty()
+  claim has_kept_files(old self, result, self) and @is_over_quota() == (old self).is_over_quota()
+
+  // A second one changes nothing.
+  claim if old @is_following and (old self).waiting().is_empty() { identical(self, old self) }
+
   @is_following = true
   @assembler.collect()
 }
@@ -226,6 +259,7 @@ pub fn Receiver.is_over_quota(self) -> Bool { @assembler.peak_held > @settings.q
 // Hands over the newly finished files, and says what's missing so far.
 pub fn Receiver.report(edit self) -> Report {
   claim result.files == old @assembler.uncollected and @assembler.uncollected.is_empty()
+  claim has_kept_files(old self, result.files, self) and @is_following == old @is_following
   claim (old @assembler).is_asked_for(result.replays) and @assembler.is_asked_for(result.replays)
   claim result.breaks == breaks_in(@continuity.frames) and identical(@continuity, old @continuity)
   claim result.is_over_quota == (old @assembler.peak_held > old @settings.quota)
@@ -245,6 +279,7 @@ pub fn Receiver.report(edit self) -> Report {
 pub fn Receiver.end_playback(edit self) -> Report {
   claim @assembler.is_asked_for(result.replays) and @assembler.uncollected.is_empty()
   claim result.files.starts_with(old @assembler.uncollected)
+  claim has_kept_files(old self, result.files, self) and @is_following == old @is_following
   claim result.is_over_quota == (@assembler.peak_held > old @settings.quota)
   claim if (old self).is_over_quota() {
     result.is_over_quota and result.files == old @assembler.uncollected
