@@ -32,12 +32,11 @@ pub data Report {
   is_over_quota: Bool,    // if so, the rest of the playback was ignored, and only `files` is of use
 }
 
-// Only the first three fields last from one playback to the next.
+// Only the settings, the assembler and `is_following` last from one playback to the next.
 pub type Receiver {
   settings: Settings,
   assembler: Assembler,
-  // if so, files are handed over without waiting for a report
-  pub readonly is_following: Bool = false,
+  pub readonly is_following: Bool = false,  // if so, files don't wait for a report
   synchronizer: Synchronizer,
   continuity: Continuity = Continuity(),
   extractor: Extractor = Extractor(),

@@ -28,6 +28,9 @@ pub fn options(quota: Int) -> listener.Options {
 
 type OverQuota {}
 
+// Every file that has been written to a connection, in order.
+type Sent = ProofOnly<List<File>>
+
 type Command = data(Size) | want(Label) | follow | report | end
 
 fn parse_command(line: [u8]) -> Command? {
@@ -67,25 +70,40 @@ fn hang_up(edit connection: listener.Connection) {
   }
 }
 
+// Just the files that were handed over have been sent, in that order. For a caller who follows,
+// that's every file that's finished. This holds whenever we read a command or more playback.
+spec fn is_up_to_date(sent: [File], session: Receiver) -> Bool {
+  sent == session.handed_over() and if session.is_following { session.waiting().is_empty() }
+}
+
 fn run_commands(edit connection: listener.Connection, settings: Settings) {
-  var session = Receiver(settings)
+  var session = Receiver(settings), sent: Sent = proof_only([])
   loop {
+    invariant is_up_to_date(sent, session) and session.is_following == Receiver.follow called
+
     connection.mark_idle()  // A shutdown doesn't wait for a connection that is between commands.
     line = connection.read_line(max_line_size)
 
     // A bad line closes the connection, since the caller may be speaking some other protocol.
     command = parse_command(line) else return connection.send("error bad command\n")
     match command {
-      :data(size) => receive_playback(edit connection, edit session, size)
-      :want(label) => send_files(edit connection, session.want(label))
-      :follow => send_files(edit connection, session.follow())
-      :report => send_report(edit connection, session.report())
-      :end => send_report(edit connection, session.end_playback())
+      :data(size) => receive_playback(edit connection, edit sent, edit session, size)
+      :want(label) => send_files(edit connection, edit sent, session.want(label))
+      :follow => send_files(edit connection, edit sent, session.follow())
+      :report => send_report(edit connection, edit sent, session.report())
+      :end => send_report(edit connection, edit sent, session.end_playback())
     }
   }
 }
 
-fn receive_playback(edit connection: listener.Connection, edit session: Receiver, size: Size) {
+fn receive_playback(
+  edit connection: listener.Connection,
+  edit sent: Sent,
+  edit session: Receiver,
+  size: Size,
+) {
+  proved require is_up_to_date(sent, session)
+
   // Exactly `size` bytes are read, and their effect doesn't depend on how they were divided.
   spec start = (old connection.consumed).size
   claim if succeeds {
@@ -93,8 +111,12 @@ fn receive_playback(edit connection: listener.Connection, edit session: Receiver
       and identical(receiver.after_bytes(old session, connection.consumed[start..]), some(session))
   }
 
+  claim if succeeds { is_up_to_date(sent, session) }
+  claim session.is_following == old session.is_following
+
   var left: Int = size
   while left > 0 {
+    invariant is_up_to_date(sent, session)
     invariant 0 <= left <= size and connection.consumed.size == start + size - left
     invariant identical(
       receiver.after_bytes(old session, connection.consumed[start..]),
@@ -104,38 +126,51 @@ fn receive_playback(edit connection: listener.Connection, edit session: Receiver
     spec earlier = connection.consumed[start..]
     bytes = connection.read_some(min(left, max_read_size))
     proof receiver.division_is_ignored(old session, earlier, bytes)
-    send_files(edit connection, session.feed(bytes))
+    send_files(edit connection, edit sent, session.feed(bytes))
     left -= bytes.size
   }
 }
 
 // A caller only hears of the quota here, since until it asks it may be sending and not reading.
-fn send_report(edit connection: listener.Connection, report: Report) {
+fn send_report(edit connection: listener.Connection, edit sent: Sent, report: Report) {
   // The quota's error is given just when it's due, and only after every file has been sent.
   claim if succeeds { not report.is_over_quota }
+  claim if succeeds or fails OverQuota(_) { sent == old sent + report.files }
   claim if fails OverQuota(_) {
     report.is_over_quota and every file in report.files {
       any listener.Connection.send(_, bytes) returned _ { bytes == file.contents }
     }
   }
 
-  for file in report.files { send_file(edit connection, file) }
+  for file in report.files { send_file(edit connection, edit sent, file) }
   if report.is_over_quota { fail OverQuota {} }
   connection.send(summary(report))
 }
 
 // Sends files outside a report. They're flushed, since the listener holds output back for as long
 // as input keeps coming.
-fn send_files(edit connection: listener.Connection, files: [File]) {
+fn send_files(edit connection: listener.Connection, edit sent: Sent, files: [File]) {
+  claim if succeeds { sent == old sent + files }
+  claim if succeeds {
+    after listener.Connection.send returned _ { listener.Connection.flush returned _ }
+  }
+
   if files.is_empty() { return }
-  for file in files { send_file(edit connection, file) }
+  for file in files { send_file(edit connection, edit sent, file) }
   connection.flush()
 }
 
-fn send_file(edit connection: listener.Connection, file: File) {
+fn send_file(edit connection: listener.Connection, edit sent: Sent, file: File) {
+  claim if succeeds { sent == old sent + [file] }
+  claim if succeeds {
+    listener.Connection.send.calls.size == 3
+      and any listener.Connection.send(_, bytes) returned _ { bytes == file.contents }
+  }
+
   connection.send("file {label_text(file.label)}\n")
   connection.send(file.contents)
   connection.send("\n")
+  sent = proof_only(sent + [file])
 }
 
 // The lines of a report that come after its files.
