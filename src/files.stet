@@ -87,6 +87,8 @@ fn Partial.into_file(take self, label: Label) -> File? {
   pieces.sort_by_int(piece => piece.offset)
   contents.reserve(label.size)
   spec sorted = pieces
+
+  // Sorting leaves each byte in exactly one piece.
   prove every at in 0..image.size { sorted.count(piece => piece.has(at)) == 1 }
   for done, piece in take pieces {
     // The bytes joined so far are the start of the file.

@@ -79,6 +79,7 @@ spec fn is_up_to_date(sent: [File], session: Receiver) -> Bool {
 fn run_commands(edit connection: listener.Connection, settings: Settings) {
   var session = Receiver(settings), sent: Sent = proof_only([])
   loop {
+    // This states rules 12 and 13 of the whole connection, though no other proof needs it.
     invariant is_up_to_date(sent, session) and session.is_following == Receiver.follow called
 
     connection.mark_idle()  // A shutdown doesn't wait for a connection that is between commands.
@@ -116,6 +117,7 @@ fn receive_playback(
 
   var left: Int = size
   while left > 0 {
+    // A finished file doesn't wait for the rest of the command.
     invariant is_up_to_date(sent, session)
     invariant 0 <= left <= size and connection.consumed.size == start + size - left
     invariant identical(
