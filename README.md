@@ -27,8 +27,9 @@ Each command is a line. A connection has its own files, which are forgotten when
 
 | Command | Meaning | Reply |
 |-|-|-|
-| `data N` | The next N bytes are playback. It may be divided anywhere | None |
-| `want ID SIZE CRC` | Ask for this file's replay even if none of it arrives | None |
+| `data N` | The next N bytes are playback. It may be divided anywhere | None, unless you `follow` |
+| `want ID SIZE CRC` | Ask for this file's replay even if none of it arrives | None, unless you `follow` |
+| `follow` | From now on, send each file as it's finished, without being asked | The finished files that are waiting, if any, and nothing else |
 | `report` | Collect what's finished so far, and carry on with the playback | A report |
 | `end` | The playback is over. Later data is a new one, such as a replay | A report |
 
@@ -47,7 +48,11 @@ With `--rs-depth`, and only then, every `done` line ends with ` repaired=R corre
 
 Read each report before you send much more, since the server doesn't read while it waits to send.
 
-The segment or `want` that takes a connection over its quota is the last that has any effect. From then on, playback and `want` are discarded in silence. The next `report` or `end` is answered with the finished files, and then `error over quota` in place of the other lines. So is an `end` whose last hunt goes over the quota.
+After `follow`, the server sends the files that each `data` or `want` finishes, by the end of that command. Each is sent as in a report: its `file` line, its bytes and a newline. It has then been handed over, so no report repeats it, its later segments are ignored, and its bytes no longer count toward the quota, even within one long `data` command. Partial files, the counts and `error over quota` still come only from `report` and `end`, and a file that the last hunt finishes comes in the report for `end`. `follow` lasts until the connection closes, through any number of playbacks, and a second one changes nothing.
+
+**If you use `follow`, you have to read while you send,** even partway through a `data` command. Otherwise each side may wait for the other, until the server resets the connection after ten minutes.
+
+The segment or `want` that takes a connection over its quota is the last that has any effect. From then on, playback and `want` are discarded in silence. The next `report` or `end` is answered with any finished files that are waiting, and then `error over quota` in place of the other lines. So is an `end` whose last hunt goes over the quota.
 
 The server closes the connection after `error bad command`, `error over quota`, `error idle`, `error server full` or `error shutting down`.
 
@@ -90,10 +95,12 @@ These hold for every input and with any of the options, in calls that don't pani
 5. **Just the missing bytes are asked for.** Every segment in your application's packets reaches the file with its label, and no other. A report lists each unfinished file that the server knows of once, with exactly the bytes that the server doesn't hold, as ranges that are in order and don't touch. A file that lost all of its packets isn't known, and so isn't asked for, unless you `want` it. A `want` loses nothing.
 6. **Intact frames aren't overlooked, unless rule 1 wins.** An intact frame is a good one, after any repair, behind a marker that a hunt accepts. Only a healthy alignment can hide one: by going on to a good frame that's due, with at most three bad ones in between, or by lasting until `end`. An alignment that stops being healthy starts a hunt, which goes back to the last good frame. An intact frame's packets can still be lost, since a gap drops every packet that spans it.
 7. **Every break is counted, and nothing else is.** A report's number of breaks is just that of the good frames found since the last `end`. If it's 0, the counts run on one by one between any two good frames of a channel other than 63.
-8. **The quota costs no finished file.** No playback or `want` removes or changes a file that's waiting for you, and the next report has them all. No segment or `want` reaches a file once the quota has been passed. A report ends in the quota's error just when that has happened, and only after each of its files' bytes have been sent.
-9. **The files at the quota don't depend on the division.** Playback in two parts, be they reads or `data` commands, leaves the server just as it does in one, even if the quota is passed partway through.
+8. **The quota costs no finished file.** No playback or `want` loses or changes a file that's waiting for you, and the next report or `follow` has them all. No segment or `want` reaches a file once the quota has been passed. A report ends in the quota's error just when that has happened, and only after each of its files' bytes have been sent.
+9. **The files at the quota don't depend on the division.** Playback in two parts, be they reads or `data` commands, leaves the server just as it does in one, and with the same files handed over, even if the quota is passed partway through. That holds after `follow` too.
 10. **A block with at most 16 wrong bytes in each codeword is repaired to the frame that was sent,** whatever the CRC of its damaged bytes. The number of bytes corrected is just the number that were wrong. This is proved of the decoder itself, in the field and the code that are described above, and so is that it never panics on a codeword. Which blocks are read, and in which polarity, is up to the markers, as in rules 1 and 6.
 11. **A block that can't be repaired gives no frame,** and files are made only from frames. Every frame that's found comes from valid codewords, each within 16 bytes of what arrived. That a repaired codeword is valid is checked on every repair.
+12. **Each finished file is sent once, in order.** Whenever the server reads a command or more playback, each file that's been finished has either been sent or is waiting, just once. Files join the end of the line as they're finished, and are sent from its front, whether by a report or by `follow`.
+13. **After `follow`, no finished file waits.** Whenever the server reads a command or more playback, every finished file has been sent, even after an `end` or over the quota. Those that are sent outside a report have been flushed to the network too.
 
 Blocks are also proved to be your stream's own bits, at any position and in either polarity, and the headers of frames, packets and segments to be read as laid out above.
 
@@ -104,7 +111,7 @@ Blocks are also proved to be your stream's own bits, at any position and in eith
 - The randomizer's sequence is only tested, against a plain version, for the whole of the largest block.
 - A frame that's cut out of the stream cleanly shows only in its channel's count. If the counts still follow on, only the file's CRC-32 can catch it.
 - Each layer is proved a call at a time, and so are the hand-overs between layers. That nothing else disturbs a layer between its calls is only tested. That a whole noisy playback costs just its damaged packets, and that replays finish the files, is too.
-- The proofs say what's in a report's lists. Its text, the order of its partial files and the other counts on its `done` line, including the totals of repairs, are only tested, and so are reading options and commands, the rest of starting a new playback after `end`, the quota's sums and the other limits. So are the silence over the quota, the order in which files are sent, and that closing the connection doesn't cut them off.
+- The proofs say what's in a report's lists. Its text, the order of its partial files and the other counts on its `done` line, including the totals of repairs, are only tested, and so are reading options and commands, the rest of starting a new playback after `end`, the quota's sums and the other limits. So are the silence over the quota, the `file` line and newline around a file's bytes, and that closing the connection doesn't cut them off.
 - That nothing else panics, and that commands don't slow down as a connection ages, are only tested.
 
 The tests use two recorders of our own and the owner's samples of a codeword and a block, but no real mission's data.
