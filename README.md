@@ -86,32 +86,43 @@ At a confidence of 0, the alignment is lost. A hunt goes back to the last good f
 
 ## What's proved
 
-These hold for every input and with any of the options, in calls that don't panic. A panic would end only that connection. The numbers are those of the rules in NOTES.md. Rules 5 to 7 are about the playback up to the point where a connection goes over its quota.
+These hold for every input and with any of the options, unless the server panics, which would end only that connection. The numbers are those of the rules in NOTES.md. Rules 5 to 7 stop applying once a connection goes over its quota.
 
-1. **Data can't break a healthy alignment.** What happens to it depends only on the marker and the block that are due in your stream. A good frame there is kept. If its marker is spoiled, it's tried only in the polarity of the marker before. The alignment stays healthy unless that frame is bad, and either has no marker or takes the last point. At `end` it stays healthy, and yields nothing more, if as much as has come of the next marker could be one.
-2. **Fragments aren't joined across a missing frame.** A fragment is only ever continued by its channel's frame with the next count, and none outlasts a gap between good frames. Every frame that's found is cut into packets, in order. A packet starts where the pointer or the packet before it says, has the size in its header, and comes out with the frame that completes it.
+1. **Data can't break a healthy alignment.** Only the marker and the block that are due can affect it, and a good frame there is kept. It stays healthy unless that frame is bad, and either has no marker or brings the confidence to 0. At `end` there's no last hunt if the next marker could be right, as far as it has come.
+2. **Fragments aren't joined across a missing frame.** An unfinished packet is continued only by its channel's frame with the next count, and any gap between good frames drops it. Every frame that's found is cut into packets, in order, just as its pointer and their headers say.
 3. **The division among reads makes no difference** to what the server holds after a `data` command, or to whether it's over the quota.
-4. **A file is whole.** It has its label's size, and each byte is one that its segments brought for that offset. Its CRC-32 is checked at run time for every file. A file whose bytes have all come is withheld only if it fails, and is otherwise finished once.
-5. **Just the missing bytes are asked for.** Every segment in your application's packets reaches the file with its label, and no other. A report lists each unfinished file that the server knows of once, with exactly the bytes that the server doesn't hold, as ranges that are in order and don't touch. A file that lost all of its packets isn't known, and so isn't asked for, unless you `want` it. A `want` loses nothing.
-6. **Intact frames aren't overlooked, unless rule 1 wins.** An intact frame is a good one, after any repair, behind a marker that a hunt accepts. Only a healthy alignment can hide one: by going on to a good frame that's due, with at most three bad ones in between, or by lasting until `end`. An alignment that stops being healthy starts a hunt, which goes back to the last good frame. An intact frame's packets can still be lost, since a gap drops every packet that spans it.
-7. **Every break is counted, and nothing else is.** A report's number of breaks is just that of the good frames found since the last `end`. If it's 0, the counts run on one by one between any two good frames of a channel other than 63.
-8. **The quota costs no finished file.** No playback or `want` loses or changes a file that's waiting for you, and the next report or `follow` has them all. No segment or `want` reaches a file once the quota has been passed. A report ends in the quota's error just when that has happened, and only after each of its files' bytes have been sent.
-9. **The files at the quota don't depend on the division.** Playback in two parts, be they reads or `data` commands, leaves the server just as it does in one, and with the same files handed over, even if the quota is passed partway through. That holds after `follow` too.
-10. **A block with at most 16 wrong bytes in each codeword is repaired to the frame that was sent,** whatever the CRC of its damaged bytes. The number of bytes corrected is just the number that were wrong. This is proved of the decoder itself, in the field and the code that are described above, and so is that it never panics on a codeword. Which blocks are read, and in which polarity, is up to the markers, as in rules 1 and 6.
-11. **A block that can't be repaired gives no frame,** and files are made only from frames. Every frame that's found comes from valid codewords, each within 16 bytes of what arrived. That a repaired codeword is valid is checked on every repair.
-12. **Each finished file is sent once, in order.** Whenever the server reads a command or more playback, each file that's been finished has either been sent or is waiting, just once. Files join the end of the line as they're finished, and are sent from its front, whether by a report or by `follow`.
-13. **After `follow`, no finished file waits.** Whenever the server reads a command or more playback, every finished file has been sent, even after an `end` or over the quota. Those that are sent outside a report have been flushed to the network too.
+4. **A file is whole.** It has the size that its segments gave, and each byte is one that they brought for that offset. Its CRC-32 is checked at run time, for every file. Once all of its bytes have come, only a wrong CRC-32 keeps it from being finished.
+5. **Just the missing bytes are asked for.** Every segment in your application's packets reaches its own file, and no other. A report lists each unfinished file that the server knows of once, with exactly the bytes that it lacks, as ranges that are in order and don't touch. A `want` makes a file known, and loses none of its bytes.
+6. **Intact frames aren't overlooked, unless rule 1 wins.** An intact frame is a good one, after any repair, behind a marker that a hunt accepts. When an alignment stops being healthy, a hunt goes back to the last good frame and finds them. One is missed only if a healthy alignment passes over it, and then either finds a good frame, after at most three bad ones, or lasts until `end`.
+7. **Every break is counted, and nothing else is.** A report gives the number of breaks since the last `end`. If it's 0, the good frames of each channel but 63 have counts that run on one by one.
+8. **The quota costs no finished file, if you ask for it.** No playback or `want` loses or changes a file that's waiting, and the next report or `follow` has them all. Once you're over the quota, no segment or `want` reaches a file. A report ends in the quota's error just when you're over, and only after its files have been sent.
+9. **The files at the quota don't depend on the division.** However playback is divided among reads and `data` commands, the server ends up the same and hands over the same files, with or without `follow`.
+10. **With `--rs-depth`, a block with at most 16 wrong bytes in each codeword is repaired to the frame that was sent,** even if its damage passes the CRC. The number of bytes corrected is just the number that were wrong. This is proved of the decoder itself, for the code that's described above, and so is that it never panics on a codeword. The markers decide where a block is read, and in which polarity, as in rules 1 and 6.
+11. **With `--rs-depth`, a block that can't be repaired gives no frame,** and files are made only from frames. Every frame comes from valid codewords, each within 16 bytes of what arrived. That a repaired codeword is valid is checked on every repair.
+12. **Each finished file is sent once, in order.** Whenever the server reads a command or more playback, each finished file has either been sent once or is still waiting. They're sent in the order that they were finished, whether by a report or by `follow`.
+13. **After `follow`, no finished file waits.** Each is sent before the server reads another command or more playback. A file isn't finished until its frames have been found, which after a slip may take more playback, or `end`. Once you're over the quota no more are finished, so they stop coming with no message.
 
-Blocks are also proved to be your stream's own bits, at any position and in either polarity, and the headers of frames, packets and segments to be read as laid out above.
+It's also proved that blocks are your stream's own bits, at any position and in either polarity, and that the headers of frames, packets and segments are read as laid out above.
 
 ### Where the proofs stop
 
-- A good frame is one that passes its CRC-16, as about one damaged frame in 65,536 does. That the CRC-16 is the right one is only tested, against Python's and a plain version.
-- Worse damage can bring a codeword within 16 bytes of another valid one. That's very rare with noise, but usual for a full-size block that's inverted or read a few whole bytes out of place. Only the frame's own checks, and then the file's CRC-32, can catch it.
-- The randomizer's sequence is only tested, against a plain version, for the whole of the largest block.
-- A frame that's cut out of the stream cleanly shows only in its channel's count. If the counts still follow on, only the file's CRC-32 can catch it.
-- Each layer is proved a call at a time, and so are the hand-overs between layers. That nothing else disturbs a layer between its calls is only tested. That a whole noisy playback costs just its damaged packets, and that replays finish the files, is too.
-- The proofs say what's in a report's lists. Its text, the order of its partial files and the other counts on its `done` line, including the totals of repairs, are only tested, and so are reading options and commands, the rest of starting a new playback after `end`, the quota's sums and the other limits. So are the silence over the quota, the `file` line and newline around a file's bytes, and that closing the connection doesn't cut them off.
-- That nothing else panics, and that commands don't slow down as a connection ages, are only tested.
+The rules allow these losses and mistakes:
+
+- About one damaged frame in 65,536 passes its CRC-16, and counts as good. A file's CRC-32 then guards its bytes, but not its id, so a file of one segment can be handed over under a wrong id.
+- More than 16 wrong bytes can bring a codeword near another valid one. That's very rare with noise, but usual for a full-size block that's inverted or read a few whole bytes out of place. Only the frame's own checks, and then the file's CRC-32, can catch it.
+- A frame that's cut out of the stream cleanly shows only in its channel's count. If the counts still follow on, only the file's CRC-32 can catch a packet that's joined across the cut.
+- A gap drops every packet that spans it, even one whose own frames are all good.
+- A file that lost all of its packets isn't asked for, unless you `want` it.
+- Files that are still waiting when a connection closes are lost.
+
+These are only tested:
+
+- That a whole noisy playback costs just the packets that its damage and gaps touch, and that replays finish the files. The proofs follow each step from bits to frames, packets and files, but don't show that nothing else changes the server's state between steps.
+- Reading options and commands, doing the command that was asked for, and starting afresh after `end`.
+- That a file which the rules call sent reaches you. The proofs stop when its bytes are put in the connection's output. They don't show that those always go out at once, or that closing the connection doesn't cut them off.
+- The text of replies, the order of partial files, and every count on the `done` line but `breaks`.
+- The quota's sums, the silence over the quota, and the other limits.
+- That the CRC-16 and the randomizer's sequence are the right ones. Both are compared with plain versions, and the CRC-16 with Python's too.
+- That nothing else panics, and that commands don't slow down as a connection ages.
 
 The tests use two recorders of our own and the owner's samples of a codeword and a block, but no real mission's data.
