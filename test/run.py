@@ -356,4 +356,5 @@ def main():
         check_too_many_callers()
 
 
-main()
+if __name__ == "__main__":
+    main()
