@@ -2,13 +2,14 @@
 """Checks that a caller within its quota is served in the memory that README.md says to allow."""
 import binascii
 import concurrent.futures
+import itertools
 import random
 import socket
 import struct
 import sys
 
 sys.dont_write_bytecode = True
-from run import ADDRESS, handed_over, running_server
+from run import ADDRESS, LARGEST_SEGMENT, MIB, handed_over, running_server
 from orbiter import APID, Caller, frames, packet  # Importing run put the demo on the path.
 
 
@@ -64,9 +65,62 @@ def check_growing_segments(quota_mib, size, slow_end, segments):
     assert done.startswith("done ") and f" segments={segments} " in done, done
 
 
+def room_for(quota, count, segment_size):
+    """The largest size of `count` files that fit in `quota` at once, by NOTES.md's sums."""
+    return (quota // count - 1024) // (128 + segment_size) * segment_size
+
+
+def drawn_playback(rng, quota, finished):
+    """Yields packets that fill the quota again and again, each time with files of another shape.
+
+    Some bytes from each time stay for good, in files that never finish. The others' files are
+    added to `finished`.
+    """
+    new_ids, slow, slow_at = itertools.count(1), File(0, quota), 0
+    quota -= 1024
+    for _ in range(16):
+        step, count = int(2 ** rng.uniform(4, 11)), rng.choice([1, 1, 1, 7, 100])
+        spacing = rng.choice([20, 50, 200])
+        size = room_for(quota - quota // spacing, count, step)
+        files = [File(next(new_ids), size) for _ in range(count)]
+        offsets = range(0, size, step)
+        offsets = rng.choice([offsets, offsets[::-1], [*offsets[::2], *offsets[1::2]]])
+        unfinished = files[:1] if count == 100 else []
+        quota -= 1024 * count
+        for played, (offset, file) in enumerate(itertools.product(offsets, files), 1):
+            if file in unfinished and offset == offsets[-1]:
+                quota -= (len(offsets) - 1) * (128 + step)
+                continue
+            yield file.segment(offset, step)
+            if played % spacing == 0:
+                yield slow.segment(slow_at, step)
+                slow_at, quota = slow_at + step, quota - 128 - step
+        finished += files[len(unfinished) :]
+
+    # The largest file takes the most to finish, and the most holes make the longest report.
+    largest = File(next(new_ids), room_for(quota, 1, LARGEST_SEGMENT))
+    for offset in range(0, len(largest.contents), LARGEST_SEGMENT):
+        yield largest.segment(offset, LARGEST_SEGMENT)
+    finished.append(largest)
+    for hole in range(room_for(quota - 1024, 1, 1)):
+        yield packet(APID, struct.pack(">IIII", 2**32 - 1, 2**32 - 1, 0, 2**31 + 2 * hole) + b"x")
+
+
+def check_drawn_playback(seed, quota_mib=32):
+    finished = []
+    with server_for_one_caller(quota_mib):
+        reply = reply_to_follower(drawn_playback(random.Random(seed), quota_mib * MIB, finished))
+    expected = b"".join(file.handed_over() for file in finished)
+    assert reply.startswith(expected + b"partial 0 "), seed
+    assert reply.endswith(b" malformed=0 corrupt=0 breaks=0\n"), seed
+
+
 def main():
+    for seed in range(2):
+        check_drawn_playback(seed)
     check_growing_segments(16, 6_500_000, slow_end=3_248_800, segments=199_902)
     check_growing_segments(64, 25_000_000, slow_end=12_497_900, segments=768_853)
 
 
-main()
+if __name__ == "__main__":
+    main()
