@@ -17,8 +17,9 @@ None.
 11. A block that can't be repaired gives no byte to any file.
 12. Each finished file is sent once, and in the order that the files were finished, whether or not I asked for it.
 13. After `follow`, I never have to send another command to get a file that's finished.
+14. While I'm within my quota, and the machine has the memory that README.md tells me to allow, I'm never reset for memory.
 
-Each of them holds with `--rs-depth`, `--randomized`, both or neither. Rules 1 to 12 hold with or without `follow`.
+Each of them holds with `--rs-depth`, `--randomized`, both or neither. All but rule 13 hold with or without `follow`.
 
 ## Other rules
 - The layout in README.md is the recorder's. The server doesn't detect a randomizer or check bytes: the options say what every caller sends.

@@ -19,7 +19,7 @@ To see it work, have the demo orbiter play a file over a bad link, and replay wh
 
 A bad option is explained, and the server exits with code 2 without listening.
 
-There's no sign-in or encryption, so listen only on a network that you trust. Callers share the process's memory, so allow three quotas of it for each caller that's connected at once.
+There's no sign-in or encryption, so listen only on a network that you trust. Callers share the process's memory, so for each caller that's connected at once, allow three quotas of it and 32 MiB besides.
 
 ## The protocol
 
@@ -121,6 +121,7 @@ These are only tested:
 - Reading options and commands, doing the command that was asked for, and starting afresh after `end`.
 - That a file which the rules call sent reaches you. The proofs stop when its bytes are put in the connection's output. They don't show that those always go out at once, or that closing the connection doesn't cut them off.
 - The text of replies, the order of partial files, and every count on the `done` line but `breaks`.
+- Rule 14, that the memory above is enough. It rests on how the runtime allocates, which a proof can't see, so test/memory.py plays drawn playbacks that keep filling the quota.
 - The quota's sums, the silence over the quota, and the other limits.
 - That the CRC-16 and the randomizer's sequence are the right ones. Both are compared with plain versions, and the CRC-16 with Python's too.
 - That nothing else panics, and that commands don't slow down as a connection ages.

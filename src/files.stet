@@ -4,6 +4,7 @@ part files_rules
 import crc
 import ./missing { Missing, Range, covers }
 import ./segment { Label, Segment }
+import ./spool { Spool }
 
 // Roughly what it takes, in bytes, to keep track of a file and of one piece of it.
 const file_overhead = 1024
@@ -15,13 +16,15 @@ pub type File { pub readonly label: Label, pub readonly contents: List<u8> }
 // An unfinished file, and the ranges of it to play again.
 pub data Replay { label: Label, ranges: List<Range> }
 
-type Piece { offset: Size, bytes: List<u8> }
+// The `size` bytes of a file at `offset`, which its spool holds from `start`.
+type Piece { offset: Size, size: Size, start: Size }
 
 // An unfinished file. `image` is the plain way to hold one: each of its bytes, or none so far.
 type Partial {
   rank: Int,  // how many files were seen before it
   missing: Missing,
   pieces: List<Piece> = [],
+  spool: Spool = Spool(),  // the pieces' bytes, in the order that they came
   held: Int = 0,
   image: ProofOnly<List<u8?>>,
 }
@@ -32,7 +35,7 @@ type Partial {
   claim every at, byte in @image {
     @pieces.count(piece => piece.has(at)) == Int(byte is not none)
   }
-  claim every piece in @pieces { is_part_of(piece, @image) }
+  claim every piece in @pieces { is_part_of(piece, @spool.bytes, @image) }
 
 fn Partial.new(rank: Int, size: Size) -> Partial {
   claim result.image == blank_image(size)
@@ -52,7 +55,7 @@ fn Partial.add(edit self, segment: Segment) {
   @image = proof_only(with_segment(@image, segment))
   filled = @missing.fill(Range { start: offset, end: offset + data.size })
   for done, range in filled {
-    invariant every piece in @pieces { is_part_of(piece, @image) }
+    invariant every piece in @pieces { is_part_of(piece, @spool.bytes, @image) }
     invariant every at, byte in old @image {
       @pieces.count(piece => piece.has(at)) == Int(byte is not none or covers(filled[..done], at))
     }
@@ -62,12 +65,10 @@ fn Partial.add(edit self, segment: Segment) {
     }
 
     prove covers(filled, range.end - 1)
-    @pieces.push(Piece {
-      offset: range.start,
-      bytes: data[range.start - offset..range.end - offset],
-    })
-
-    @held += piece_overhead + range.end - range.start
+    bytes = data[range.start - offset..range.end - offset]
+    @pieces.push(Piece { offset: range.start, size: bytes.size, start: @spool.size })
+    @spool.extend(bytes)
+    @held += piece_overhead + bytes.size
   }
 }
 
@@ -90,7 +91,7 @@ fn Partial.into_file(take self, label: Label) -> File? {
 
   // Sorting leaves each byte in exactly one piece.
   prove every at in 0..image.size { sorted.count(piece => piece.has(at)) == 1 }
-  for done, piece in take pieces {
+  for done, piece in pieces {
     // The bytes joined so far are the start of the file.
     invariant contents.size <= image.size and is_image_of(image[..contents.size], contents)
 
@@ -100,7 +101,7 @@ fn Partial.into_file(take self, label: Label) -> File? {
     }
 
     proof next_piece_adjoins(sorted, done, contents.size, image.size)
-    contents.extend(piece.bytes)
+    @spool.copy_to(edit contents, piece.start, piece.start + piece.size)
   }
 
   prove is_image_of(image, contents)

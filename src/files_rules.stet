@@ -3,12 +3,13 @@ part of files
 
 import ./missing { are_tidy }
 
-spec fn Piece.has(self, at: Int) -> Bool { @offset <= at < @offset + @bytes.size }
+spec fn Piece.has(self, at: Int) -> Bool { @offset <= at < @offset + @size }
 
-spec fn is_part_of(piece: Piece, image: [u8?]) -> Bool {
-  0 < piece.bytes.size <= image.size - piece.offset
-    and every at in piece.offset..piece.offset + piece.bytes.size {
-      image[at] == piece.bytes[at - piece.offset]
+spec fn is_part_of(piece: Piece, spooled: [u8], image: [u8?]) -> Bool {
+  0 < piece.size <= image.size - piece.offset
+    and piece.start + piece.size <= spooled.size
+    and every at in piece.offset..piece.offset + piece.size {
+      image[at] == spooled[piece.start + at - piece.offset]
     }
 }
 
@@ -64,7 +65,7 @@ pub spec fn Assembler.is_asked_for(self, replays: [Replay]) -> Bool {
 // If sorted pieces hold each byte once, and the first few end at `end`, the next one starts there.
 proof fn next_piece_adjoins(pieces: [Piece], done: Int, end: Int, size: Int) {
   require 0 <= done < pieces.size, 0 <= end <= size
-  require 0 < pieces[done].bytes.size <= size - pieces[done].offset
+  require 0 < pieces[done].size <= size - pieces[done].offset
   require every piece in pieces[done..] { pieces[done].offset <= piece.offset }
   require every at in 0..size { pieces.count(piece => piece.has(at)) == 1 }
   require every at in 0..size {

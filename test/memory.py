@@ -12,6 +12,9 @@ sys.dont_write_bytecode = True
 from run import ADDRESS, LARGEST_SEGMENT, MIB, handed_over, running_server
 from orbiter import APID, Caller, frames, packet  # Importing run put the demo on the path.
 
+# A follower's file counts toward the quota until the end of the frame that finishes it.
+END_OF_FRAME = packet(APID + 1, bytes(1105))
+
 
 def server_for_one_caller(quota_mib):
     return running_server(f"--quota-mib={quota_mib}", STET_MEMORY=f"{3 * quota_mib + 32}M")
@@ -96,12 +99,14 @@ def drawn_playback(rng, quota, finished):
                 yield slow.segment(slow_at, step)
                 slow_at, quota = slow_at + step, quota - 128 - step
         finished += files[len(unfinished) :]
+        yield END_OF_FRAME
 
     # The largest file takes the most to finish, and the most holes make the longest report.
     largest = File(next(new_ids), room_for(quota, 1, LARGEST_SEGMENT))
     for offset in range(0, len(largest.contents), LARGEST_SEGMENT):
         yield largest.segment(offset, LARGEST_SEGMENT)
     finished.append(largest)
+    yield END_OF_FRAME
     for hole in range(room_for(quota - 1024, 1, 1)):
         yield packet(APID, struct.pack(">IIII", 2**32 - 1, 2**32 - 1, 0, 2**31 + 2 * hole) + b"x")
 
@@ -111,7 +116,7 @@ def check_drawn_playback(seed, quota_mib=32):
     with server_for_one_caller(quota_mib):
         reply = reply_to_follower(drawn_playback(random.Random(seed), quota_mib * MIB, finished))
     expected = b"".join(file.handed_over() for file in finished)
-    assert reply.startswith(expected + b"partial 0 "), seed
+    assert reply.startswith(expected + b"partial "), seed
     assert reply.endswith(b" malformed=0 corrupt=0 breaks=0\n"), seed
 
 
