@@ -488,10 +488,23 @@ test "silence and a shutdown get their errors after a followed file" with scenar
   })
 }
 
-// Sends the playback in `data` commands of this size, reading as it goes, and returns what came.
+const closed = "(the connection closed)"
+
+// Sends the bytes, reading as it goes. Returns what came, and then `closed` if the server hung up.
+fn converse(connection: Str, bytes: [u8]) -> Text {
+  var text = ""
+  for part in bytes.chunks(50_000) {
+    reply = write_bytes(connection, part, 1s)
+    text.add(reply.bytes().utf8_lossy())
+    if reply.is_closed() { return text + closed }
+  }
+
+  text
+}
+
+// Does that with the playback in `data` commands of this size.
 fn play_in_parts(connection: Str, playback: [u8], size: Size) -> Text {
-  commands = playback.chunks(size).map(part => data_command(part)).flatten()
-  commands.chunks(50_000).map(part => send(connection, part)).join("")
+  converse(connection, playback.chunks(size).map(part => data_command(part)).flatten())
 }
 
 test "following keeps a long playback within the quota, even in one command" with scenarios {
@@ -505,14 +518,21 @@ test "following keeps a long playback within the quota, even in one command" wit
   })
 }
 
-test "a caller who follows only hears of the quota from a report" with scenarios {
+test "a follower hears of the quota unasked, after its files" with scenarios {
   packets = recorder.file_packets(1, numbered_file(1, 1000), 0, 1000, 9, 1000)
     + recorder.file_packets(2, numbered_file(2, 2_000_000), 0, 2_000_000, 9, 1000)
   with_frame_size("1115", () => {
     expect send("a", "follow\n") == ""
     expect play_in_parts("a", marked(recorder.frames_of(packets, 1115)), 1119)
-      == handed_over(1, 1000)
-    expect_refusal("a", "report\n", "")
+      == "{handed_over(1, 1000)}error over quota\n{closed}"
+  })
+}
+
+test "a follower hears of the quota partway through a data command" with scenarios {
+  playback = marked(numbered_frames(2000, 100))
+  with_frame_size("1115", () => {
+    expect converse("a", concat(["follow\ndata 1000000\n", playback]))
+      == "{all_handed_over(1023, 100)}error over quota\n{closed}"
   })
 }
 
@@ -522,25 +542,27 @@ test "the followed files at the quota are the same however the data is divided" 
   size = each(7, 1119, 5000, playback.size)
   with_frame_size("1115", () => {
     expect send("a", "follow\n") == ""
-    expect play_in_parts("a", playback, size) == all_handed_over(1023, 100)
-    expect_refusal("a", "end\n", "")
+    expect play_in_parts("a", playback, size)
+      == "{all_handed_over(1023, 100)}error over quota\n{closed}"
   })
 }
 
-test "a follow over the quota gets the waiting files, and doesn't lift it" with scenarios {
+test "a follow over the quota gets the waiting files and the error" with scenarios {
   playback = marked(numbered_frames(2000, 100))
   with_frame_size("1115", () => {
     expect send("a", data_command(playback)) == ""
-    expect send("a", "follow\n") == all_handed_over(933, 100)
-    expect send("a", concat([data_command(playback), "want 0 0 0\n"])) == ""
-    expect_refusal("a", "report\n", "")
+    expect_refusal("a", "follow\n", all_handed_over(933, 100))
+
+    later_wants = List.filled_by(1099, i => "want {i + 2} 5 1\n").join("")
+    expect send("b", concat([data_command(marked(three_frames()[..1])), later_wants])) == ""
+    expect_refusal("b", "follow\n", handed_over(1, 1083))
   })
 }
 
-test "after follow, the want that goes over the quota sends its file" with scenarios {
+test "after follow, the want that goes over the quota sends its file and the error" with scenarios {
   with_server(() => {
-    expect send("a", "follow\n{wants(1024)}want 1 0 0\nwant 2 0 0\n") == "file 1 0 00000000\n\n"
-    expect_refusal("a", "report\n", "")
+    expect send("a", "follow\n{wants(1024)}") == ""
+    expect_refusal("a", "want 1 0 0\n{each("", "want 2 0 0\n")}", "file 1 0 00000000\n\n")
   })
 }
 
