@@ -76,11 +76,18 @@ spec fn is_up_to_date(sent: [File], session: Receiver) -> Bool {
   sent == session.handed_over() and if session.is_following { session.waiting().is_empty() }
 }
 
+// A follower who is over the quota will get no more files, so it mustn't be left waiting for them.
+// This never holds when we read a command or more playback.
+spec fn is_following_in_vain(session: Receiver) -> Bool {
+  session.is_following and session.is_over_quota()
+}
+
 fn run_commands(edit connection: listener.Connection, settings: Settings) {
   var session = Receiver(settings), sent: Sent = proof_only([])
   loop {
     // This states rules 12 and 13 of the whole connection, though no other proof needs it.
     invariant is_up_to_date(sent, session) and session.is_following == Receiver.follow called
+    invariant not is_following_in_vain(session)
 
     connection.mark_idle()  // A shutdown doesn't wait for a connection that is between commands.
     line = connection.read_line(max_line_size)
@@ -103,7 +110,7 @@ fn receive_playback(
   edit session: Receiver,
   size: Size,
 ) {
-  proved require is_up_to_date(sent, session)
+  proved require is_up_to_date(sent, session) and not is_following_in_vain(session)
 
   // Exactly `size` bytes are read, and their effect doesn't depend on how they were divided.
   spec start = (old connection.consumed).size
@@ -112,13 +119,13 @@ fn receive_playback(
       and identical(receiver.after_bytes(old session, connection.consumed[start..]), some(session))
   }
 
-  claim if succeeds { is_up_to_date(sent, session) }
+  claim if succeeds { is_up_to_date(sent, session) and not is_following_in_vain(session) }
   claim session.is_following == old session.is_following
 
   var left: Int = size
   while left > 0 {
     // A finished file doesn't wait for the rest of the command.
-    invariant is_up_to_date(sent, session)
+    invariant is_up_to_date(sent, session) and not is_following_in_vain(session)
     invariant 0 <= left <= size and connection.consumed.size == start + size - left
     invariant identical(
       receiver.after_bytes(old session, connection.consumed[start..]),
