@@ -18,8 +18,9 @@ None.
 12. Each finished file is sent once, and in the order that the files were finished, whether or not I asked for it.
 13. After `follow`, I never have to send another command to get a file that's finished.
 14. While I'm within my quota, and the machine has the memory that README.md tells me to allow, I'm never reset for memory.
+15. After `follow`, I'm told as soon as I'm over the quota, and after all of my finished files.
 
-Each of them holds with `--rs-depth`, `--randomized`, both or neither. All but rule 13 hold with or without `follow`.
+Each of them holds with `--rs-depth`, `--randomized`, both or neither. All but rules 13 and 15 hold with or without `follow`.
 
 ## Other rules
 - The layout in README.md is the recorder's. The server doesn't detect a randomizer or check bytes: the options say what every caller sends.
@@ -46,9 +47,8 @@ Each of them holds with `--rs-depth`, `--randomized`, both or neither. All but r
 - A caller may be silent for ten minutes, even with a report or a followed file unread. If that's too large for the network's buffers, the caller is then reset with no message.
 - A command's line may have 256 bytes.
 - The quota counts the bytes held, plus 128 for each piece of an unfinished file, and 1,024 for each file that the connection has seen.
-- The segment or `want` that goes over the quota is the last that has any effect, and may finish its file. After `follow`, that file is sent like any other. The server then discards playback and ignores `want`, in silence.
-- A `follow` over the quota still gets the files that are waiting, and no error. The connection stays over the quota.
-- The next `report` or `end` after that, or the `end` whose last hunt went over, gets any files that are waiting and `error over quota`, and the connection closes. The error stands in for the rest of the report, so rules 5 and 7 don't apply: any file that wasn't handed over has to be played again.
+- The segment or `want` that goes over the quota is the last that has any effect, and may finish its file. After `follow`, that file is sent like any other. Without `follow`, the server then discards playback and ignores `want`, in silence.
+- The next `report`, `end` or `follow` after that, or the `end` whose last hunt went over, gets any files that are waiting and `error over quota`, and the connection closes. The error stands in for the rest of the report, so rules 5 and 7 don't apply: any file that wasn't handed over has to be played again.
 - After `error over quota` the server closes its own side, and discards what comes until the caller closes too or is silent for ten minutes. So sending a little more doesn't cut the files off.
 - A bad line, ten minutes of silence or a shutdown gets its own error and none of the files that are waiting, even over the quota.
 - If the whole process runs short of memory, the connection that needs more is reset with no message.

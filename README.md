@@ -29,7 +29,7 @@ Each command is a line. A connection has its own files, which are forgotten when
 |-|-|-|
 | `data N` | The next N bytes are playback. It may be divided anywhere | None, unless you `follow` |
 | `want ID SIZE CRC` | Ask for this file's replay even if none of it arrives | None, unless you `follow` |
-| `follow` | From now on, send each file as it's finished, without being asked | The finished files that are waiting, if any, and nothing else |
+| `follow` | From now on, send each file as it's finished, without being asked | The finished files that are waiting, if any, and nothing else unless you're over the quota |
 | `report` | Collect what's finished so far, and carry on with the playback | A report |
 | `end` | The playback is over. Later data is a new one, such as a replay | A report |
 
@@ -48,11 +48,11 @@ With `--rs-depth`, and only then, every `done` line ends with ` repaired=R corre
 
 Read each report before you send much more, since the server doesn't read while it waits to send.
 
-After `follow`, the server sends the files that each `data` or `want` finishes, by the end of that command. Each is sent as in a report: its `file` line, its bytes and a newline. It has then been handed over, so no report repeats it, its later segments are ignored, and its bytes no longer count toward the quota, even within one long `data` command. Partial files, the counts and `error over quota` still come only from `report` and `end`, and a file that the last hunt finishes comes in the report for `end`. `follow` lasts until the connection closes, through any number of playbacks, and a second one changes nothing.
+After `follow`, the server sends the files that each `data` or `want` finishes, by the end of that command. Each is sent as in a report: its `file` line, its bytes and a newline. It has then been handed over, so no report repeats it, its later segments are ignored, and its bytes no longer count toward the quota, even within one long `data` command. Partial files and the counts still come only from `report` and `end`, and a file that the last hunt finishes comes in the report for `end`. `follow` lasts until the connection closes, through any number of playbacks, and a second one changes nothing.
 
 **If you use `follow`, you have to read while you send,** even partway through a `data` command. Otherwise each side may wait for the other, until the server resets the connection after ten minutes.
 
-The segment or `want` that takes a connection over its quota is the last that has any effect. From then on, playback and `want` are discarded in silence. The next `report` or `end` is answered with any finished files that are waiting, and then `error over quota` in place of the other lines. So is an `end` whose last hunt goes over the quota.
+The segment or `want` that takes a connection over its quota is the last that has any effect. If you follow, you get your finished files and then `error over quota` at once, even partway through a `data` command. If you don't, playback and `want` are discarded in silence from then on. The next `report`, `end` or `follow` is answered with any finished files that are waiting, and then `error over quota` in place of any other lines. So is an `end` whose last hunt goes over the quota.
 
 The server closes the connection after `error bad command`, `error over quota`, `error idle`, `error server full` or `error shutting down`.
 
@@ -100,7 +100,9 @@ These hold for every input and with any of the options, unless the server panics
 10. **With `--rs-depth`, a block with at most 16 wrong bytes in each codeword is repaired to the frame that was sent,** even if its damage passes the CRC. The number of bytes corrected is just the number that were wrong. This is proved of the decoder itself, for the code that's described above, and so is that it never panics on a codeword. The markers decide where a block is read, and in which polarity, as in rules 1 and 6.
 11. **With `--rs-depth`, a block that can't be repaired gives no frame,** and files are made only from frames. Every frame comes from valid codewords, each within 16 bytes of what arrived. That a repaired codeword is valid is checked on every repair.
 12. **Each finished file is sent once, in order.** Whenever the server reads a command or more playback, each finished file has either been sent once or is still waiting. They're sent in the order that they were finished, whether by a report or by `follow`.
-13. **After `follow`, no finished file waits.** Each is sent before the server reads another command or more playback. A file isn't finished until its frames have been found, which after a slip may take more playback, or `end`. Once you're over the quota no more are finished, so they stop coming with no message.
+13. **After `follow`, no finished file waits.** Each is sent before the server reads another command or more playback. A file isn't finished until its frames have been found, which after a slip may take more playback, or `end`.
+
+**Rule 15: a follower isn't left waiting at the quota.** Once you follow and are over the quota, the server reads no other command and no more playback. It cuts a `data` command short for the quota only then, and only after every finished file has been sent.
 
 It's also proved that blocks are your stream's own bits, at any position and in either polarity, and that the headers of frames, packets and segments are read as laid out above.
 

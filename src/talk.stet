@@ -101,7 +101,14 @@ fn run_commands(edit connection: listener.Connection, settings: Settings) {
       :report => send_report(edit connection, edit sent, session.report())
       :end => send_report(edit connection, edit sent, session.end_playback())
     }
+
+    check_follower(session)
   }
+}
+
+// A follower reads while it sends, so it can be told of the quota at once.
+fn check_follower(session: Receiver) {
+  if session.is_following and session.is_over_quota() { fail OverQuota {} }
 }
 
 fn receive_playback(
@@ -119,8 +126,18 @@ fn receive_playback(
       and identical(receiver.after_bytes(old session, connection.consumed[start..]), some(session))
   }
 
-  claim if succeeds { is_up_to_date(sent, session) and not is_following_in_vain(session) }
+  claim if succeeds {
+    is_up_to_date(sent, session) and not is_following_in_vain(session)
+  }
+
   claim session.is_following == old session.is_following
+
+  // Only a follower's command is cut short by the quota, and not before its files have been sent.
+  claim if fails OverQuota(_) {
+    is_following_in_vain(session)
+      and is_up_to_date(sent, session)
+      and identical(receiver.after_bytes(old session, connection.consumed[start..]), some(session))
+  }
 
   var left: Int = size
   while left > 0 {
@@ -136,11 +153,13 @@ fn receive_playback(
     bytes = connection.read_some(min(left, max_read_size))
     proof receiver.division_is_ignored(old session, earlier, bytes)
     send_files(edit connection, edit sent, session.feed(bytes))
+    check_follower(session)
     left -= bytes.size
   }
 }
 
-// A caller only hears of the quota here, since until it asks it may be sending and not reading.
+// A caller who doesn't follow only hears of the quota here, since until it asks it may be sending
+// and not reading.
 fn send_report(edit connection: listener.Connection, edit sent: Sent, report: Report) {
   // The quota's error is given just when it's due, and only after every file has been sent.
   claim if succeeds { not report.is_over_quota }
