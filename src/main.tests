@@ -377,13 +377,14 @@ test "a file that was handed over doesn't come again at the quota" with scenario
 }
 
 test "the other errors are the same over the quota" with scenarios {
+  file = "file 1 0 00000000\n\n"
   with_server(() => {
     for caller in ["a", "b", "c"] { expect send(caller, "want 1 0 0\n{wants(1025)}") == "" }
-    expect send("a", "want 1 0 5\n") == "error bad command\n"
+    expect send("a", "want 1 0 5\n") == "{file}error bad command\n"
     wait(9m)
     expect send("c", "data 1\nx") == ""
     wait(2m)
-    expect send("b", "") == "error idle\n"
+    expect send("b", "") == "{file}error idle\n"
     send_sigterm()
     expect send("c", "") == "error shutting down\n"
   })
@@ -439,7 +440,7 @@ test "follow is for one connection, and takes no other word" with scenarios {
     expect send("b", data_command(marked(three_frames()[..1]))) == ""
     expect send("a", "") == ""
     reply = write_bytes("b", "follow now\n", 1s)
-    expect reply.bytes() == "error bad command\n"
+    expect reply.bytes() == "{handed_over(1, 1083)}error bad command\n"
     expect reply.is_closed()
   })
 }
@@ -784,6 +785,41 @@ test "a caller may be silent for ten minutes" with scenarios {
   })
 }
 
+test "the waiting files come before a bad line's error, unless a report had them" with scenarios {
+  command = data_command(marked(three_frames()))
+  stray = "{each("", "x".repeat(300))}\n{"y".repeat(100_000)}"
+  files = all_handed_over(3, 1083)
+  with_frame_size("1115", () => {
+    expect converse("a", concat([command, stray])) == "{files}error bad command\n{closed}"
+    expect converse("b", concat([command, "report\n", stray]))
+      == "{files}{full_count}error bad command\n{closed}"
+  })
+}
+
+test "the waiting files come before the error for silence, even inside a command" with scenarios {
+  rest = each("", "repo", "data 5\nxy")
+  with_frame_size("1115", () => {
+    expect send("a", concat([data_command(marked(three_frames())), rest])) == ""
+    wait(10m - 5s)
+    expect send("a", "") == ""
+    wait(5s)
+    expect converse("a", "more") == "{all_handed_over(3, 1083)}error idle\n{closed}"
+  })
+}
+
+test "neither error starts a last hunt" with scenarios {
+  frames = numbered_frames(1, 100)
+    + [filler(2, 0), filler(2, 1), copy filler(2, 2)[2..]]
+    + numbered_frames(2, 100)
+  with_frame_size("1115", () => {
+    for caller in ["a", "b", "c"] { expect send(caller, data_command(marked(frames))) == "" }
+    expect send("a", "end\n").starts_with(all_handed_over(2, 100))
+    expect send("b", "\n") == "{handed_over(1, 100)}error bad command\n"
+    wait(11m)
+    expect send("c", "") == "{handed_over(1, 100)}error idle\n"
+  })
+}
+
 // This is more than the network holds, so the server has to wait for the caller to read it.
 const large_file: Text = digits.repeat(500)
 
@@ -792,7 +828,9 @@ fn large_playback() -> List<u8> {
   marked(recorder.frames_of(packets, 82))
 }
 
-const large_report: Text = "file 7 100000 {crc.crc32(0, large_file).hex(8)}\n{large_file}\n"
+const large_handed_over: Text = "file 7 100000 {crc.crc32(0, large_file).hex(8)}\n{large_file}\n"
+
+const large_report: Text = large_handed_over
   + "done frames=1390 damaged=0 alignments=1 segments=2 malformed=0 corrupt=0 breaks=0\n"
 
 fn send_without_reading(connection: Str, bytes: [u8]) {
@@ -835,6 +873,32 @@ test "a caller who is silent at any point has ten minutes, and no more" with sce
     } else {
       expect write_bytes("a", "", 1s).is_closed()
     }
+  })
+}
+
+test "a caller who plays on for an hour after an error, and only then reads, gets its files"
+    with scenarios {
+  (stray, silence, error) = each(("\n", 0s, "bad command"), ("", 11m, "idle"))
+  with_server(() => {
+    send_without_reading("a", concat([data_command(large_playback()), stray]))
+    wait(silence)
+    for _ in 0..12 {
+      send_without_reading("a", data_command(List.filled(30_000, u8(0))))
+      wait(5m)
+    }
+
+    expect converse("a", "end\n") == "{large_handed_over}error {error}\n{closed}"
+  })
+}
+
+test "a caller who is silent after a bad line has ten minutes to read its files" with scenarios {
+  silence = each(10m - 5s, 10m + 5s)
+  with_server(() => {
+    send_without_reading("a", concat([data_command(large_playback()), "\n"]))
+    wait(silence)
+    reply = write_bytes("a", "", 1s)
+    expect reply.is_closed()
+    expect (reply.bytes() == "{large_handed_over}error bad command\n") == (silence < 10m)
   })
 }
 

@@ -9,6 +9,7 @@ import operator
 import os
 import pathlib
 import random
+import socket
 import subprocess
 import sys
 import time
@@ -185,6 +186,19 @@ def check_late_readers_at_quota():
         expect_refusal(caller, files)
 
 
+def check_stray_lines():
+    """Much more comes behind the line before the caller reads, and it may close its side first."""
+    files = numbered_files(3, 10_000_000)
+    playback = b"".join(frames_of_files(files))
+    for line, closes in itertools.product([b"", b"x" * 300, b"GET / HTTP/1.1\r"], [False, True]):
+        caller = Caller(ADDRESS)
+        caller.send([playback])
+        caller.socket.sendall(line + b"\n" + playback)
+        if closes:
+            caller.socket.shutdown(socket.SHUT_WR)
+        assert caller.replies.read() == handed_over(files) + b"error bad command\n"
+
+
 def expect_followed(files, stream):
     """These files come while the stream is sent, with no command after it, and only once."""
     caller, expected = Caller(ADDRESS), handed_over(files)
@@ -338,6 +352,7 @@ def main():
             check_many_ranges,
             check_long_hunt,
             check_past_costs_nothing,
+            check_stray_lines,
         ]:
             started = time.monotonic()
             check()
