@@ -26,7 +26,12 @@ pub fn options(quota: Int) -> listener.Options {
   }
 }
 
-type OverQuota {}
+// The errors with which we end a conversation.
+table Refusal | line: Str {
+  bad_command | "error bad command\n"
+  idle        | "error idle\n"
+  over_quota  | "error over quota\n"
+}
 
 // Every file that has been written to a connection, in order.
 type Sent = ProofOnly<List<File>>
@@ -53,10 +58,27 @@ fn parse_label(id: Str, size: Str, checksum: Str) -> Label? {
 }
 
 pub fn handle_connection(edit connection: listener.Connection, settings: Settings) {
-  run_commands(edit connection, settings) catch OverQuota(_) {
-    connection.send("error over quota\n")
-    hang_up(edit connection)
+  serve_until_refused(edit connection, settings)
+  hang_up(edit connection)
+}
+
+fn serve_until_refused(edit connection: listener.Connection, settings: Settings) {
+  var session = Receiver(settings), sent: Sent = proof_only([])
+  run_commands(edit connection, edit sent, edit session) catch Refusal(refusal) {
+    send_refusal(edit connection, sent, session, refusal)
   }
+}
+
+fn send_refusal(
+  edit connection: listener.Connection,
+  sent: Sent,
+  session: Receiver,
+  refusal: Refusal,
+) {
+  // No error costs a finished file.
+  proved require sent == session.handed_over() and session.waiting().is_empty()
+
+  connection.send(refusal.line)
 }
 
 // Closes our side, and waits for the caller to close its own. Anything that it sent to a fully
@@ -82,18 +104,20 @@ spec fn is_following_in_vain(session: Receiver) -> Bool {
   session.is_following and session.is_over_quota()
 }
 
-fn run_commands(edit connection: listener.Connection, settings: Settings) {
-  var session = Receiver(settings), sent: Sent = proof_only([])
+fn run_commands(edit connection: listener.Connection, edit sent: Sent, edit session: Receiver) {
+  proved require is_up_to_date(sent, session) and not session.is_following
+  claim if fails Refusal(_) { is_up_to_date(sent, session) }
+
   loop {
-    // This states rules 12 and 13 of the whole connection, though no other proof needs it.
+    // This states rules 12, 13 and 15 of the whole connection.
     invariant is_up_to_date(sent, session) and session.is_following == Receiver.follow called
     invariant not is_following_in_vain(session)
 
     connection.mark_idle()  // A shutdown doesn't wait for a connection that is between commands.
-    line = connection.read_line(max_line_size)
+    line = connection.read_line(max_line_size) catch reason { fail_read(reason) }
 
     // A bad line closes the connection, since the caller may be speaking some other protocol.
-    command = parse_command(line) else return connection.send("error bad command\n")
+    command = parse_command(line) else fail Refusal.bad_command
     match command {
       :data(size) => receive_playback(edit connection, edit sent, edit session, size)
       :want(label) => send_files(edit connection, edit sent, session.want(label))
@@ -106,9 +130,18 @@ fn run_commands(edit connection: listener.Connection, settings: Settings) {
   }
 }
 
+// The listener would end the connection for these too, but it doesn't have the caller's files.
+fn fail_read(reason: listener.EndReason) -> never {
+  match reason {
+    :too_long => fail Refusal.bad_command
+    :idle => fail Refusal.idle
+    :full | :draining | :stopped(_) | :closed | :aborted => fail reason
+  }
+}
+
 // A follower reads while it sends, so it can be told of the quota at once.
 fn check_follower(session: Receiver) {
-  if session.is_following and session.is_over_quota() { fail OverQuota {} }
+  if session.is_following and session.is_over_quota() { fail Refusal.over_quota }
 }
 
 fn receive_playback(
@@ -133,9 +166,9 @@ fn receive_playback(
   claim session.is_following == old session.is_following
 
   // Only a follower's command is cut short by the quota, and not before its files have been sent.
-  claim if fails OverQuota(_) {
+  claim if fails Refusal(_) { is_up_to_date(sent, session) }
+  claim if fails :over_quota {
     is_following_in_vain(session)
-      and is_up_to_date(sent, session)
       and identical(receiver.after_bytes(old session, connection.consumed[start..]), some(session))
   }
 
@@ -150,7 +183,7 @@ fn receive_playback(
     )
 
     spec earlier = connection.consumed[start..]
-    bytes = connection.read_some(min(left, max_read_size))
+    bytes = connection.read_some(min(left, max_read_size)) catch reason { fail_read(reason) }
     proof receiver.division_is_ignored(old session, earlier, bytes)
     send_files(edit connection, edit sent, session.feed(bytes))
     check_follower(session)
@@ -163,15 +196,15 @@ fn receive_playback(
 fn send_report(edit connection: listener.Connection, edit sent: Sent, report: Report) {
   // The quota's error is given just when it's due, and only after every file has been sent.
   claim if succeeds { not report.is_over_quota }
-  claim if succeeds or fails OverQuota(_) { sent == old sent + report.files }
-  claim if fails OverQuota(_) {
+  claim if succeeds or fails Refusal(_) { sent == old sent + report.files }
+  claim if fails Refusal(_) {
     report.is_over_quota and every file in report.files {
       any listener.Connection.send(_, bytes) returned _ { bytes == file.contents }
     }
   }
 
   for file in report.files { send_file(edit connection, edit sent, file) }
-  if report.is_over_quota { fail OverQuota {} }
+  if report.is_over_quota { fail Refusal.over_quota }
   connection.send(summary(report))
 }
 
@@ -229,8 +262,7 @@ pub fn send_goodbye(socket: net.Conn, reason: listener.EndReason) {
   match reason {
     :full => _ = Net.write(socket, "error server full\n")
     :draining => _ = Net.write(socket, "error shutting down\n")
-    :idle => _ = Net.write(socket, "error idle\n")
-    :too_long => _ = Net.write(socket, "error bad command\n")
+    :idle | :too_long => {}  // These are refusals, which handle_connection has answered.
     :stopped(_) | :closed | :aborted => {}
   }
 }
