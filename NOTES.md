@@ -19,6 +19,7 @@ None.
 13. After `follow`, I never have to send another command to get a file that's finished.
 14. While I'm within my quota, and the machine has the memory that README.md tells me to allow, I'm never reset for memory.
 15. After `follow`, I'm told as soon as I'm over the quota, and after all of my finished files.
+16. `error bad command`, `error idle` and `error over quota` never cost me a finished file, if I read what I'm sent.
 
 Each of them holds with `--rs-depth`, `--randomized`, both or neither. All but rules 13 and 15 hold with or without `follow`.
 
@@ -49,6 +50,7 @@ Each of them holds with `--rs-depth`, `--randomized`, both or neither. All but r
 - The quota counts the bytes held, plus 128 for each piece of an unfinished file, and 1,024 for each file that the connection has seen.
 - The segment or `want` that goes over the quota is the last that has any effect, and may finish its file. After `follow`, that file is sent like any other. Without `follow`, the server then discards playback and ignores `want`, in silence.
 - The next `report`, `end` or `follow` after that, or the `end` whose last hunt went over, gets any files that are waiting and `error over quota`, and the connection closes. The error stands in for the rest of the report, so rules 5 and 7 don't apply: any file that wasn't handed over has to be played again.
-- After `error over quota` the server closes its own side, and discards what comes until the caller closes too or is silent for ten minutes. So sending a little more doesn't cut the files off.
-- A bad line, ten minutes of silence or a shutdown gets its own error and none of the files that are waiting, even over the quota.
+- After `error bad command`, `error idle` or `error over quota` the server closes its own side, and discards what comes until the caller closes too or is silent for ten minutes. So sending more doesn't cut the files off.
+- The server also discards what comes while it sends the files before `error bad command` or `error idle`, so a caller may finish sending before it reads. It's reset only if it neither sends nor reads for another ten minutes.
+- Over the quota, a bad line, silence or a shutdown still gets its own error. A shutdown gets none of the files that are waiting.
 - If the whole process runs short of memory, the connection that needs more is reset with no message.

@@ -54,6 +54,8 @@ After `follow`, the server sends the files that each `data` or `want` finishes, 
 
 The segment or `want` that takes a connection over its quota is the last that has any effect. If you follow, you get your finished files and then `error over quota` at once, even partway through a `data` command. If you don't, playback and `want` are discarded in silence from then on. The next `report`, `end` or `follow` is answered with any finished files that are waiting, and then `error over quota` in place of any other lines. So is an `end` whose last hunt goes over the quota.
 
+A line that isn't a command gets `error bad command`, and ten minutes of silence gets `error idle`. Any finished files that are waiting come first, as in a report, however much you send meanwhile. Neither error starts a last hunt or brings a report.
+
 The server closes the connection after `error bad command`, `error over quota`, `error idle`, `error server full` or `error shutting down`.
 
 ## The playback
@@ -99,10 +101,12 @@ These hold for every input and with any of the options, unless the server panics
 9. **The files at the quota don't depend on the division.** However playback is divided among reads and `data` commands, the server ends up the same and hands over the same files, with or without `follow`.
 10. **With `--rs-depth`, a block with at most 16 wrong bytes in each codeword is repaired to the frame that was sent,** even if its damage passes the CRC. The number of bytes corrected is just the number that were wrong. This is proved of the decoder itself, for the code that's described above, and so is that it never panics on a codeword. The markers decide where a block is read, and in which polarity, as in rules 1 and 6.
 11. **With `--rs-depth`, a block that can't be repaired gives no frame,** and files are made only from frames. Every frame comes from valid codewords, each within 16 bytes of what arrived. That a repaired codeword is valid is checked on every repair.
-12. **Each finished file is sent once, in order.** Whenever the server reads a command or more playback, each finished file has either been sent once or is still waiting. They're sent in the order that they were finished, whether by a report or by `follow`.
+12. **Each finished file is sent once, in order.** Whenever the server reads a command or more playback, each finished file has either been sent once or is still waiting. They're sent in the order that they were finished, whether by a report, by `follow` or before an error.
 13. **After `follow`, no finished file waits.** Each is sent before the server reads another command or more playback. A file isn't finished until its frames have been found, which after a slip may take more playback, or `end`.
 
 **Rule 15: a follower isn't left waiting at the quota.** Once you follow and are over the quota, the server reads no other command and no more playback. It cuts a `data` command short for the quota only then, and only after every finished file has been sent.
+
+**Rule 16: no error costs a finished file.** `error bad command`, `error idle` and `error over quota` are sent only once every finished file has been.
 
 It's also proved that blocks are your stream's own bits, at any position and in either polarity, and that the headers of frames, packets and segments are read as laid out above.
 
@@ -115,7 +119,7 @@ The rules allow these losses and mistakes:
 - A frame that's cut out of the stream cleanly shows only in its channel's count. If the counts still follow on, only the file's CRC-32 can catch a packet that's joined across the cut.
 - A gap drops every packet that spans it, even one whose own frames are all good.
 - A file that lost all of its packets isn't asked for, unless you `want` it.
-- Files that are still waiting when a connection closes are lost.
+- Files that are still waiting when you close the connection, or the server shuts down, are lost.
 
 These are only tested:
 

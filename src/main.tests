@@ -880,14 +880,18 @@ test "a caller who plays on for an hour after an error, and only then reads, get
     with scenarios {
   (stray, silence, error) = each(("\n", 0s, "bad command"), ("", 11m, "idle"))
   with_server(() => {
-    send_without_reading("a", concat([data_command(large_playback()), stray]))
+    // A scene's own writes also read what has come, so this uses a plain socket.
+    :ok(socket) = Net.connect("127.0.0.1", 8090) else panic("the server is listening")
+    expect Net.write(socket, concat([data_command(large_playback()), stray])) is :sent
     wait(silence)
     for _ in 0..12 {
-      send_without_reading("a", data_command(List.filled(30_000, u8(0))))
+      expect Net.write(socket, data_command(List.filled(100_000, u8(0)))) is :sent
       wait(5m)
     }
 
-    expect converse("a", "end\n") == "{large_handed_over}error {error}\n{closed}"
+    var reply = List<u8>()
+    while Net.read(socket, edit reply, 1 << 20) is :ok(_) {}
+    expect reply == "{large_handed_over}error {error}\n".bytes
   })
 }
 

@@ -240,6 +240,14 @@ fn Receiver.collect_if_following(edit self) -> List<File> {
   if @is_following { @assembler.collect() } else { [] }
 }
 
+// Hands over the files that are waiting, with no last hunt and no report.
+pub fn Receiver.collect(edit self) -> List<File> {
+  claim result == (old self).waiting() and @waiting().is_empty()
+  claim has_kept_files(old self, result, self)
+
+  @assembler.collect()
+}
+
 // Hands over the files that are waiting. From now on, `feed` and `want` hand over their own.
 pub fn Receiver.follow(edit self) -> List<File> {
   claim @is_following and result == (old self).waiting() and @waiting().is_empty()

@@ -65,26 +65,46 @@ pub fn handle_connection(edit connection: listener.Connection, settings: Setting
 fn serve_until_refused(edit connection: listener.Connection, settings: Settings) {
   var session = Receiver(settings), sent: Sent = proof_only([])
   run_commands(edit connection, edit sent, edit session) catch Refusal(refusal) {
-    send_refusal(edit connection, sent, session, refusal)
+    connection.flush()
+    files = session.collect()
+    for done, file in files {
+      invariant sent + files[done..] == session.handed_over()
+
+      send_last_file(connection.socket, edit sent, file)
+    }
+
+    send_refusal(connection.socket, sent, session, refusal)
   }
 }
 
-fn send_refusal(
-  edit connection: listener.Connection,
-  sent: Sent,
-  session: Receiver,
-  refusal: Refusal,
-) {
+fn send_refusal(socket: net.ConnId, sent: Sent, session: Receiver, refusal: Refusal) {
   // No error costs a finished file.
   proved require sent == session.handed_over() and session.waiting().is_empty()
 
-  connection.send(refusal.line)
+  send_while_discarding(socket, refusal.line)
+}
+
+// A caller who doesn't know of its mistake may send the rest of its pass before it reads. If we
+// stopped reading, each side would wait for the other. It has time for as long as it does either.
+fn send_while_discarding(socket: net.ConnId, bytes: [u8]) {
+  var rest = bytes
+  while tasks.yield_now() and Net.write_some(socket, rest) is :sent(count) {
+    rest = rest[count..]
+    if rest.is_empty() { return }
+
+    var unwanted = List<u8>(), to_read = List<net.ConnId>()
+    if Net.read_some(socket, edit unwanted, max_read_size) is :ok(_) { to_read.push(socket) }
+    if tasks.limit_waits(max_silence, () => Net.wait_for_any(to_read, [socket])) is not :ready(_) {
+      break
+    }
+  }
+
+  fail listener.EndReason.aborted
 }
 
 // Closes our side, and waits for the caller to close its own. Anything that it sent to a fully
 // closed socket would reset the connection, and lose the files that were still on their way.
 fn hang_up(edit connection: listener.Connection) {
-  connection.flush()
   Net.shutdown(connection.socket)
   loop {
     connection.mark_idle()
@@ -228,11 +248,27 @@ fn send_file(edit connection: listener.Connection, edit sent: Sent, file: File) 
       and any listener.Connection.send(_, bytes) returned _ { bytes == file.contents }
   }
 
-  connection.send("file {label_text(file.label)}\n")
+  connection.send(file_line(file))
   connection.send(file.contents)
   connection.send("\n")
   sent = proof_only(sent + [file])
 }
+
+// Does the same when no more commands will be read.
+fn send_last_file(socket: net.ConnId, edit sent: Sent, file: File) {
+  claim if succeeds { sent == old sent + [file] }
+  claim if succeeds {
+    send_while_discarding.calls.size == 3
+      and any send_while_discarding(_, bytes) returned _ { bytes == file.contents }
+  }
+
+  send_while_discarding(socket, file_line(file))
+  send_while_discarding(socket, file.contents)
+  send_while_discarding(socket, "\n")
+  sent = proof_only(sent + [file])
+}
+
+fn file_line(file: File) -> Text { "file {label_text(file.label)}\n" }
 
 // The lines of a report that come after its files.
 fn summary(report: Report) -> Text {
