@@ -220,6 +220,31 @@ fn without_second(repairs: Str = "repaired=0 corrected=0") -> Text {
     + "done frames=2 damaged=1 alignments=2 segments=2 malformed=0 corrupt=0 breaks=1 {repairs}\n"
 }
 
+test "a last frame that's cut short is damaged at the end, and not in a report" with scenarios {
+  playback = marked(three_frames())
+  files = all_handed_over(2, 1083)
+  clean = "done frames=2 damaged=0 alignments=1 segments=2 malformed=0 corrupt=0 breaks=0\n"
+  damaged = clean.replace("damaged=0", "damaged=1")
+  with_frame_size("1115", () => {
+    expect send("a", concat([data_command(playback[..3 * 1119 - 1]), "report\n"])) == files + clean
+    expect send("a", "end\n") == damaged
+    expect play("b", playback[..2 * 1119 + 4]) == files + damaged
+    expect play("c", playback[..2 * 1119 + 3]) == files + clean
+    expect play("d", playback[..1119 - 1]) == empty_report
+  })
+}
+
+test "a slip just before the last frame doesn't look clean" with scenarios {
+  packets = recorder.file_packets(1, numbered_file(1, 2000), 0, 2000, 9, 2000)
+  var playback = marked(blocks_of(recorder.frames_of(packets, 1115)))
+  playback.remove(1279 - 10)
+  with_check_bytes(() => {
+    expect play("a", playback)
+      == "done frames=2 damaged=1 alignments=2 segments=0 malformed=0 corrupt=0 breaks=0 "
+        + "repaired=1 corrected=10\n"
+  })
+}
+
 test "a burst of 80 bytes is repaired, and one of 81 costs its frame" with scenarios {
   [first, second, third] = blocks_of(three_frames()) else panic("there are three")
   with_check_bytes(() => {
