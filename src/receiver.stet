@@ -305,6 +305,11 @@ pub fn Receiver.end_playback(edit self) -> Report {
     and result.breaks == breaks_in(old @continuity.frames + frames_in(frames))
     and @continuity.frames.is_empty()
 
+  // A playback that looks clean wasn't cut short.
+  claim if result.sync_counts.frames > 0 and result.sync_counts.damaged == 0 {
+    last Synchronizer.finish returned frames and (old @synchronizer).ends_with_good_frame(frames)
+  }
+
   frames = @synchronizer.finish()
   for done, found in frames {
     invariant Extractor.extract.calls.size == done

@@ -63,6 +63,14 @@ pub type Synchronizer {
   claim if @state is :locked(alignment) | :coasting(alignment) {
     @last_frame_end is some(end) and @is_in_step(end, alignment.due, 4 - alignment.confidence)
   }
+  claim @counts.damaged >= 0 and @counts.frames >= 0
+  claim (@counts.frames > 0) == (@last_frame_end is not none)
+  // Until a frame is counted as damaged, the one that's due is just after the last good one.
+  claim if @counts.damaged == 0 and @last_frame_end is some(end) {
+    @state is :locked(alignment) | :coasting(alignment) and alignment.due == end
+  }
+  // A hunt never goes back as far as the last good frame.
+  claim @last_frame_end is not some(end) or end - @period < @hunt_from
 
 pub fn Synchronizer.new(layout: Layout) -> Synchronizer {
   claim result.is_caught_up()
@@ -97,6 +105,7 @@ pub fn Synchronizer.finish(edit self) -> List<Found> {
     }
   }
 
+  claim if @counts.frames > 0 and @counts.damaged == 0 { (old self).ends_with_good_frame(result) }
   claim are_gaps_marked(old self, result, self)
   claim is_none_overlooked(old self, result, self)
   claim every found in result { @is_in_stream(found) }
@@ -122,6 +131,7 @@ fn Synchronizer.catch_up(edit self) -> List<Found> {
   }
 
   claim if (old self).is_only_hunting() { has_hunted(result, self) }
+  claim has_advanced(old self, self)
 
   claim are_gaps_marked(old self, result, self)
   claim is_none_overlooked(old self, result, self)
@@ -129,6 +139,7 @@ fn Synchronizer.catch_up(edit self) -> List<Found> {
 
   var frames = List<Found>()
   while @can_step() {
+    invariant has_advanced(old self, self)
     invariant if old @state is :locked(healthy) and @window.end() < healthy.due + 2 * @period {
       (frames.is_empty() and @state == old @state) or is_alignment_honored(healthy, frames, self)
     }
@@ -160,6 +171,7 @@ fn Synchronizer.step(edit self) -> Found? {
   }
 
   claim if (old self).is_only_hunting() and result is none { @is_only_hunting() }
+  claim has_advanced(old self, self)
 
   // A frame follows a gap unless it starts just where the last one ended.
   claim if result is some(found) {

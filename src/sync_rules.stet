@@ -133,6 +133,23 @@ spec fn are_gaps_marked(before: Synchronizer, frames: [Found], after: Synchroniz
     }
 }
 
+// No damaged frame is forgotten, and the last good frame is no earlier than it was.
+spec fn has_advanced(before: Synchronizer, after: Synchronizer) -> Bool {
+  after.counts.damaged >= before.counts.damaged
+    and if before.last_frame_end is some(earlier) {
+      after.last_frame_end is some(end) and end >= earlier
+    }
+}
+
+// Whether fewer than 32 bits come after the last good frame, once `frames` have been found too.
+pub spec fn Synchronizer.ends_with_good_frame(self, frames: [Found]) -> Bool {
+  if frames.last() is some(last) {
+    8 * @window.stream.size < last.position + 32 + 8 * @layout.block_size() + 32
+  } else {
+    @last_frame_end is some(end) and 8 * @window.stream.size < end + 32
+  }
+}
+
 // An intact frame is left out of `frames` only if a hunt can still reach it, or if it lies between
 // two good frames that are in step, where rule 1 says that it's data.
 spec fn is_none_overlooked(before: Synchronizer, frames: [Found], after: Synchronizer) -> Bool {
