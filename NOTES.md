@@ -20,6 +20,7 @@ None.
 14. While I'm within my quota, and the machine has the memory that README.md tells me to allow, I'm never reset for memory.
 15. After `follow`, I'm told as soon as I'm over the quota, and after all of my finished files.
 16. `error bad command`, `error idle` and `error over quota` never cost me a finished file, if I read what I'm sent.
+17. If `end` reports a good frame and `damaged=0`, fewer than 32 bits came after the last good frame.
 
 Each of them holds with `--rs-depth`, `--randomized`, both or neither. All but rules 13 and 15 hold with or without `follow`.
 

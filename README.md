@@ -86,6 +86,8 @@ Nothing is decided about a position until its whole block has come. The next mar
 
 At a confidence of 0, the alignment is lost. A hunt goes back to the last good frame, so it finds the frames that arrived before the slip was noticed. At `end` there's a last hunt if the bits that have come show that the marker that's due is missing.
 
+At `end`, the frame that's due counts as damaged if the server is locked or coasting, and at least 32 bits have come from where its marker belongs, whatever they are. That's decided once, before any last hunt. `report` doesn't count that frame, since the rest may still come. No frame is due until a playback's first good one, so **frames that are lost before that don't count as damaged.**
+
 ## What's proved
 
 These hold for every input and with any of the options, unless the server panics, which would end only that connection. The numbers are those of the rules in NOTES.md. Rules 5 to 7 stop applying once a connection goes over its quota.
@@ -108,6 +110,8 @@ These hold for every input and with any of the options, unless the server panics
 
 **Rule 16: no error costs a finished file.** `error bad command`, `error idle` and `error over quota` are sent only once every finished file has been.
 
+**Rule 17: a playback that's cut short doesn't look clean.** If `end` counts a good frame and no damaged one, fewer than 32 bits came after the last good frame.
+
 It's also proved that blocks are your stream's own bits, at any position and in either polarity, and that the headers of frames, packets and segments are read as laid out above.
 
 ### Where the proofs stop
@@ -126,7 +130,7 @@ These are only tested:
 - That a whole noisy playback costs just the packets that its damage and gaps touch, and that replays finish the files. The proofs follow each step from bits to frames, packets and files, but don't show that nothing else changes the server's state between steps.
 - Reading options and commands, doing the command that was asked for, and starting afresh after `end`.
 - That a file which the rules call sent reaches you. The proofs stop when its bytes are put in the connection's output. They don't show that those always go out at once, or that closing the connection doesn't cut them off.
-- The text of replies, the order of partial files, and every count on the `done` line but `breaks`.
+- The text of replies, the order of partial files, and every count on the `done` line but `breaks`, beyond what rule 17 says.
 - Rule 14, that the memory above is enough. It rests on how the runtime allocates, which a proof can't see, so test/memory.py plays drawn playbacks that keep filling the quota.
 - The quota's sums, the silence over the quota, and the other limits.
 - That the CRC-16 and the randomizer's sequence are the right ones. Both are compared with plain versions, and the CRC-16 with Python's too.

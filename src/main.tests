@@ -485,7 +485,7 @@ test "after follow, a file that only the last hunt finds comes once, in its repo
     expect send("a", concat(["follow\n", data_command(marked(frames))])) == ""
     expect send("a", "end\nend\n")
       == handed_over(1, 100)
-        + "done frames=4 damaged=1 alignments=2 segments=1 malformed=0 corrupt=0 breaks=0\n"
+        + "done frames=4 damaged=2 alignments=2 segments=1 malformed=0 corrupt=0 breaks=0\n"
         + empty_report
   })
 }

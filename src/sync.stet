@@ -41,7 +41,7 @@ pub data Found {
 
 pub data Counts {
   frames: Int = 0,
-  damaged: Int = 0,  // frames that were due, and failed their check
+  damaged: Int = 0,  // frames that were due, and failed their check or were cut short
   alignments: Int = 0,
 }
 
@@ -110,6 +110,12 @@ pub fn Synchronizer.finish(edit self) -> List<Found> {
   claim is_none_overlooked(old self, result, self)
   claim every found in result { @is_in_stream(found) }
 
+  // The frame that's due will never be whole. A last hunt moves the alignment, so this comes first.
+  if @state is :locked(alignment) | :coasting(alignment)
+      and @window.end() - alignment.due >= marker_bits {
+    @counts.damaged += 1
+  }
+
   if @state is :locked(alignment) and @lacks_marker_at(alignment.due) {
     @state = :coasting(alignment)
   }
@@ -132,6 +138,7 @@ fn Synchronizer.catch_up(edit self) -> List<Found> {
 
   claim if (old self).is_only_hunting() { has_hunted(result, self) }
   claim has_advanced(old self, self)
+  claim if (old self).is_caught_up() { result.is_empty() and @counts == old @counts }
 
   claim are_gaps_marked(old self, result, self)
   claim is_none_overlooked(old self, result, self)

@@ -124,6 +124,26 @@ test "a playback that ends before the marker that's due doesn't start a hunt" {
   expect counts == Counts { frames: 3, damaged: 1, alignments: 1 }
 }
 
+test "the frame that's due is damaged if 32 bits of it came, whatever they are, unless hunting" {
+  // A bad frame leaves the alignment locked if it has a marker, and coasting if not. Two lose it.
+  bad = each(0..3)
+  var bits = numbered_stream(2 + bad + 1)
+  for i in 2..2 + bad { invert(edit bits[i * period..][each(16, 32)..100]) }
+  if each(false, true) { bits[(2 + bad) * period..].fill(true) }
+  tail = each(0, 1, 31, 32, 33, period - 1)
+  lead = List.filled((-tail).floor_mod(8), true)
+  expect find(lead + bits[..(2 + bad) * period + tail]).1
+    == Counts { frames: 2, damaged: bad + Int(bad < 2 and tail >= 32), alignments: 1 }
+}
+
+test "the frame that's due after a last hunt isn't counted too" {
+  bits = numbered_stream(5)
+
+  // One is the short frame, and the other was due after it. The marker at the end adds none.
+  expect find(bits[..3 * period - 64] + bits[3 * period..4 * period + 32]).1
+    == Counts { frames: 3, damaged: 2, alignments: 2 }
+}
+
 test "the last frame is found however little is left of the one before it" {
   bits = numbered_stream(5)
   expect numbers_found(bits[..3 * period + each(0..period - 8)] + bits[4 * period..])
@@ -176,7 +196,11 @@ test "a hunt accepts three wrong bits in a marker just when there are check byte
 test "nothing is decided until the last check byte has come" {
   bits = blocks_for(coded, 2)
   expect find(bits[..coded_period - 8], coded).1 == Counts {}
-  expect find(bits[..2 * coded_period - 8], coded).1 == Counts { frames: 1, alignments: 1 }
+  var synchronizer = Synchronizer(coded)
+  _ = synchronizer.push_all(bits[..2 * coded_period - 8])
+  expect synchronizer.counts == Counts { frames: 1, alignments: 1 }
+  expect synchronizer.finish().is_empty()
+  expect synchronizer.counts == Counts { frames: 1, damaged: 1, alignments: 1 }
   expect find(bits, coded).0.map(found => found.follows_gap) == [true, false]
 }
 
