@@ -125,6 +125,55 @@ fn with_wrong_bit(take bytes: List<u8>) -> List<u8> {
   bytes
 }
 
+// Plays part of a file of 3,249 bytes. Each 1,083 bytes of it fill one frame.
+fn long_file_frames(start: Int = 0, end: Int = 3249) -> List<List<u8>> {
+  recorder.frames_of(recorder.file_packets(1, numbered_file(1, 3249), start, end, 9, 1083), 1115)
+}
+
+// The first recording lacks one frame, and another has damage that passes the CRC-16.
+fn flawed_recording(lost: Int, spoiled: Int) -> List<u8> {
+  var frames = long_file_frames()
+  for i, error in [u8(0x01), 0x10, 0x21] { frames[spoiled][96 + i] ^= error }
+  frames.remove(lost)
+  marked(frames)
+}
+
+// Sends each playback and its `end` on a new connection, and returns the last reply.
+fn later_pass(playbacks: [List<u8>]) -> Text {
+  var reply = ""
+  for playback in playbacks { reply = play("a", playback) }
+  scenarios.close("a")
+  reply
+}
+
+test "a later pass needs the first recording and every replay since" with scenarios {
+  recording = flawed_recording(lost: 1, spoiled: 0)
+  (middle, whole) = (marked(long_file_frames(1083, 2166)), marked(long_file_frames()))
+  with_frame_size("1115", () => {
+    expect later_pass([recording]).contains("\nreplay 1 1083 2166\ndone ")
+    reply = later_pass([recording, middle])
+    expect reply.contains("\nreplay 1 0 3249\ndone ") and reply.contains(" corrupt=1 ")
+    expect later_pass([recording, middle, whole]).starts_with(handed_over(1, 3249))
+
+    // With just the latest replay, the recording's bad bytes are the first copy again.
+    expect later_pass([recording, whole]).contains("\nreplay 1 0 2166\ndone ")
+  })
+}
+
+test "two clean replays on later passes finish a file, whichever frames were hit" with scenarios {
+  var playbacks = [flawed_recording(lost: each(0..3), spoiled: each(0..3))].list()
+  with_frame_size("1115", () => {
+    for _ in 0..2 {
+      line =
+        later_pass(playbacks).lines().first_where(line => line.starts_with("replay ")) else break
+      [_, start, end] = line.words().filter_map(word => word.to_int()) else panic("it has a range")
+      playbacks.push(marked(long_file_frames(start, end)))
+    }
+
+    expect later_pass(playbacks).starts_with(handed_over(1, 3249))
+  })
+}
+
 test "a frame that's cut out cleanly, or damaged, is a break" with scenarios {
   frames = numbered_frames(3, 1083, segment_size: 1083)
   files = handed_over(1, 1083) + handed_over(3, 1083)
