@@ -26,7 +26,7 @@ Each of them holds with `--rs-depth`, `--randomized`, both or neither. All but r
 
 ## Other rules
 - The layout in README.md is the recorder's. The server doesn't detect a randomizer or check bytes: the options say what every caller sends.
-- Nothing is saved, so unfinished files last only as long as their connection. For a replay on a later pass, the caller sends the first recording again, and then the replay.
+- Nothing is saved, so unfinished files last only as long as their connection. For a replay on a later pass, the caller sends the first recording and every replay since, in order, each with its `end`.
 - The network is trusted. There's no sign-in, and the quota doesn't cap the number of callers. A caller sees only what it sent itself, but all share the process's memory.
 - Rule 1 wins over rule 6. If a slip leaves a marker in the data just where one is due, the old alignment holds for up to three more frames. Should the playback end or slip back in that time, those frames are lost and their bytes are asked for.
 - A playback that ends before the marker that's due, or partway through it, leaves the alignment healthy. A last hunt needs more than three wrong bits there, in either polarity.

@@ -58,6 +58,10 @@ A line that isn't a command gets `error bad command`, and ten minutes of silence
 
 The server closes the connection after `error bad command`, `error over quota`, `error idle`, `error server full` or `error shutting down`.
 
+### Replays on later passes
+
+A new connection knows nothing of your unfinished files. So send the first recording and every replay since, in order, each with its `end`, and any `want` where you sent it before. The last report says what's still missing, and files that you already have come again. Don't leave out an earlier replay: if the recording has damage that passed its CRC-16, you could be asked for the same ranges for ever.
+
 ## The playback
 
 Each byte's highest bit comes first, and numbers are big-endian. Frames and packets follow CCSDS's AOS frames and space packets. The numbers in brackets are sizes in bits.
