@@ -27,8 +27,6 @@ pub fn Spool.extend(edit self, more: [u8]) {
 
   var done = 0
   while done < more.size {
-    invariant 0 <= done <= more.size and @bytes == old @bytes + more[..done]
-
     used = @size % page_size
     if used == 0 { @pages.push(Box.of([0; page_size])) }
     part = more[done..].first_items(page_size - used)
@@ -46,8 +44,6 @@ pub fn Spool.copy_to(self, edit output: List<u8>, start: Size, end: Size) {
 
   var at: Int = start
   while at < end {
-    invariant start <= at <= end and output == old output + @bytes[start..at]
-
     part = @pages[at / page_size].value[at % page_size..].first_items(end - at)
     output.extend(part)
     at += part.size

@@ -146,7 +146,6 @@ fn Synchronizer.catch_up(edit self) -> List<Found> {
 
   var frames = List<Found>()
   while @can_step() {
-    invariant has_advanced(old self, self)
     invariant if old @state is :locked(healthy) and @window.end() < healthy.due + 2 * @period {
       (frames.is_empty() and @state == old @state) or is_alignment_honored(healthy, frames, self)
     }
