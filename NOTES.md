@@ -1,7 +1,7 @@
 # Notes
 
 ## Open questions
-None.
+- Are the "few tens of MiB" beside three quotas for each caller, or for the whole server? README.md says 32 MiB for each caller. The quota doesn't count unfinished packets, and 63 channels of them take over 4 MiB, so with a tiny quota and many callers no one figure for the server would do.
 
 ## Rules that must always hold
 1. A marker that happens to appear inside my data never breaks a healthy alignment.

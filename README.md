@@ -40,7 +40,7 @@ A report has these lines. Numbers are decimal, except that CRC is a file's CRC-3
 | `file ID SIZE CRC` | A newly finished file. Its SIZE bytes follow, and then a newline |
 | `partial ID SIZE CRC` | An unfinished file. Its `replay` lines follow, in order |
 | `replay ID START END` | Play the file's bytes from START up to, but not including, END |
-| `done frames=3 damaged=1 alignments=2 segments=3 malformed=0 corrupt=0 breaks=1` | The last line. It counts this playback's good frames, frames that were due and bad, alignments gained, good and bad segments, files that failed their CRC, and breaks |
+| `done frames=3 damaged=1 alignments=2 segments=3 malformed=0 corrupt=0 breaks=1` | The last line. It counts this playback's good frames, frames that were due and bad or cut short, alignments gained, good and bad segments, files that failed their CRC, and breaks |
 
 A break is a good frame whose count isn't one more than that of the last good frame on its channel. It warns that frames may be missing, and with them whole files that the report can't name. Channel 63 has no breaks. A loss before a channel's first good frame, or after its last, makes no break, so only `want` makes sure of a file.
 
@@ -110,9 +110,9 @@ These hold for every input and with any of the options, unless the server panics
 12. **Each finished file is sent once, in order.** Whenever the server reads a command or more playback, each finished file has either been sent once or is still waiting. They're sent in the order that they were finished, whether by a report, by `follow` or before an error.
 13. **After `follow`, no finished file waits.** Each is sent before the server reads another command or more playback. A file isn't finished until its frames have been found, which after a slip may take more playback, or `end`.
 
-**Rule 15: a follower isn't left waiting at the quota.** Once you follow and are over the quota, the server reads no other command and no more playback. It cuts a `data` command short for the quota only then, and only after every finished file has been sent.
+**Rule 15: a follower isn't left waiting at the quota.** Once you follow and are over the quota, the server takes no other command and no more playback. It cuts a `data` command short for the quota only then, and only after every finished file has been sent.
 
-**Rule 16: no error costs a finished file.** `error bad command`, `error idle` and `error over quota` are sent only once every finished file has been.
+**Rule 16: the files come before the error.** `error bad command`, `error idle` and `error over quota` are sent only once every finished file has been.
 
 **Rule 17: a playback that's cut short doesn't look clean.** If `end` counts a good frame and no damaged one, fewer than 32 bits came after the last good frame.
 
@@ -132,7 +132,7 @@ The rules allow these losses and mistakes:
 These are only tested:
 
 - That a whole noisy playback costs just the packets that its damage and gaps touch, and that replays finish the files. The proofs follow each step from bits to frames, packets and files, but don't show that nothing else changes the server's state between steps.
-- Reading options and commands, doing the command that was asked for, and starting afresh after `end`.
+- Reading options and commands, doing the command that was asked for, giving the right error for a bad line or silence, and starting afresh after `end`.
 - That a file which the rules call sent reaches you. The proofs stop when its bytes are put in the connection's output. They don't show that those always go out at once, or that closing the connection doesn't cut them off.
 - The text of replies, the order of partial files, and every count on the `done` line but `breaks`, beyond what rule 17 says.
 - Rule 14, that the memory above is enough. It rests on how the runtime allocates, which a proof can't see, so test/memory.py plays drawn playbacks that keep filling the quota.
