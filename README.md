@@ -94,31 +94,25 @@ At `end`, the frame that's due counts as damaged if the server is locked or coas
 
 ## What's proved
 
-These hold for every input and with any of the options, unless the server panics, which would end only that connection. The numbers are those of the rules in NOTES.md. Rules 5 to 7 stop applying once a connection goes over its quota.
+The compiler proves these rules for every input and with any of the options, unless the server panics, which would end only that connection. Rules 5 to 7 stop applying once a connection goes over its quota.
 
 1. **Data can't break a healthy alignment.** Only the marker and the block that are due can affect it, and a good frame there is kept. It stays healthy unless that frame is bad, and either has no marker or brings the confidence to 0. At `end` there's no last hunt if the next marker could be right, as far as it has come.
-2. **Fragments aren't joined across a missing frame.** An unfinished packet is continued only by its channel's frame with the next count, and any gap between good frames drops it. Every frame that's found is cut into packets, in order, just as its pointer and their headers say.
-3. **The division among reads makes no difference** to what the server holds after a `data` command, or to whether it's over the quota.
+2. **Fragments aren't joined across a missing frame.** An unfinished packet is continued only by its channel's frame with the next count. It's dropped at any gap, which is where a good frame on any channel doesn't start just after the last one. Every frame that's found is cut into packets, in order, just as its pointer and their headers say.
+3. **It makes no difference how playback is divided** among network reads and `data` commands. The server ends up holding the same things, is over the quota or not just the same, and hands over the same files, with or without `follow`.
 4. **A file is whole.** It has the size that its segments gave, and each byte is one that they brought for that offset. Its CRC-32 is checked at run time, for every file. Once all of its bytes have come, only a wrong CRC-32 keeps it from being finished.
 5. **Just the missing bytes are asked for.** Every segment in your application's packets reaches its own file, and no other. A report lists each unfinished file that the server knows of once, with exactly the bytes that it lacks, as ranges that are in order and don't touch. A `want` makes a file known, and loses none of its bytes.
-6. **Intact frames aren't overlooked, unless rule 1 wins.** An intact frame is a good one, after any repair, behind a marker that a hunt accepts. When an alignment stops being healthy, a hunt goes back to the last good frame and finds them. One is missed only if a healthy alignment passes over it, and then either finds a good frame, after at most three bad ones, or lasts until `end`.
+6. **Intact frames aren't overlooked, unless a healthy alignment takes them for data.** An intact frame is a good one, after any repair, behind a marker that a hunt accepts. When an alignment stops being healthy, a hunt goes back to the last good frame and finds them. One is missed only if a healthy alignment passes over it, and then either finds a good frame, after at most three bad ones, or lasts until `end`.
 7. **Every break is counted, and nothing else is.** A report gives the number of breaks since the last `end`. If it's 0, the good frames of each channel but 63 have counts that run on one by one.
-8. **The quota costs no finished file, if you ask for it.** No playback or `want` loses or changes a file that's waiting, and the next report or `follow` has them all. Once you're over the quota, no segment or `want` reaches a file. A report ends in the quota's error just when you're over, and only after its files have been sent.
-9. **The files at the quota don't depend on the division.** However playback is divided among reads and `data` commands, the server ends up the same and hands over the same files, with or without `follow`.
-10. **With `--rs-depth`, a block with at most 16 wrong bytes in each codeword is repaired to the frame that was sent,** even if its damage passes the CRC. The number of bytes corrected is just the number that were wrong. This is proved of the decoder itself, for the code that's described above, and so is that it never panics on a codeword. The markers decide where a block is read, and in which polarity, as in rules 1 and 6.
-11. **With `--rs-depth`, a block that can't be repaired gives no frame,** and files are made only from frames. Every frame comes from valid codewords, each within 16 bytes of what arrived. That a repaired codeword is valid is checked on every repair.
-12. **Each finished file is sent once, in order.** Whenever the server reads a command or more playback, each finished file has either been sent once or is still waiting. They're sent in the order that they were finished, whether by a report, by `follow` or before an error.
-13. **After `follow`, no finished file waits.** Each is sent before the server reads another command or more playback. A file isn't finished until its frames have been found, which after a slip may take more playback, or `end`.
-
-**Rule 15: a follower isn't left waiting at the quota.** Once you follow and are over the quota, the server takes no other command and no more playback. It cuts a `data` command short for the quota only then, and only after every finished file has been sent.
-
-**Rule 16: the files come before the error.** `error bad command`, `error idle` and `error over quota` are sent only once every finished file has been.
-
-**Rule 17: a playback that's cut short doesn't look clean.** If `end` counts a good frame and no damaged one, fewer than 32 bits came after the last good frame.
+8. **A playback that's cut short doesn't look clean.** If `end` counts a good frame and no damaged one, fewer than 32 bits came after the last good frame.
+9. **With `--rs-depth`, a block with at most 16 wrong bytes in each codeword is repaired to the frame that was sent,** even if its damage passes the CRC. The number of bytes corrected is just the number that were wrong. This is proved of the decoder itself, for the code that's described above, and so is that it never panics on a codeword. The block has to be read where it lies, and in its own polarity. The markers decide both, as in rules 1 and 6, and have no check bytes.
+10. **With `--rs-depth`, a block that can't be repaired gives no frame,** and files are made only from frames. Every frame comes from valid codewords, each within 16 bytes of what arrived. That a repaired codeword is valid is checked on every repair.
+11. **Each finished file is sent once, in order.** Whenever the server reads a command or more playback, each finished file has either been sent once or is still waiting. They're sent in the order that they were finished, whether by a report, by `follow` or before an error.
+12. **A bad line, silence or the quota costs no finished file.** No playback or `want` loses or changes a file that's waiting, and the next report or `follow` has them all. `error bad command`, `error idle` and `error over quota` are sent only once every finished file has been. Once you're over the quota, no segment or `want` reaches a file, and unless you follow, you have to ask for those that are waiting. A report ends in the quota's error just when you're over.
+13. **A follower isn't left waiting.** After `follow`, each finished file is sent before the server reads another command or more playback. A file isn't finished until its frames have been found, which after a slip may take more playback, or `end`. Once you follow and are over the quota, the server takes no other command and no more playback. It cuts a `data` command short for the quota only then, and only after every finished file has been sent.
 
 It's also proved that blocks are your stream's own bits, at any position and in either polarity, and that the headers of frames, packets and segments are read as laid out above.
 
-### Where the proofs stop
+### What can still go wrong
 
 The rules allow these losses and mistakes:
 
@@ -129,13 +123,15 @@ The rules allow these losses and mistakes:
 - A file that lost all of its packets isn't asked for, unless you `want` it.
 - Files that are still waiting when you close the connection, or the server shuts down, are lost.
 
-These are only tested:
+### What's only tested
+
+These are tested, and not proved:
 
 - That a whole noisy playback costs just the packets that its damage and gaps touch, and that replays finish the files. The proofs follow each step from bits to frames, packets and files, but don't show that nothing else changes the server's state between steps.
 - Reading options and commands, doing the command that was asked for, giving the right error for a bad line or silence, and starting afresh after `end`.
 - That a file which the rules call sent reaches you. The proofs stop when its bytes are put in the connection's output. They don't show that those always go out at once, or that closing the connection doesn't cut them off.
-- The text of replies, the order of partial files, and every count on the `done` line but `breaks`, beyond what rule 17 says.
-- Rule 14, that the memory above is enough. It rests on how the runtime allocates, which a proof can't see, so test/memory.py plays drawn playbacks that keep filling the quota.
+- The text of replies, the order of partial files, and every count on the `done` line but `breaks`, beyond what rule 8 says.
+- That three quotas and 32 MiB are enough memory for a caller who is within its quota. That rests on how the runtime allocates, which a proof can't see, so test/memory.py plays drawn playbacks that keep filling the quota.
 - The quota's sums, the silence over the quota, and the other limits.
 - That the CRC-16 and the randomizer's sequence are the right ones. Both are compared with plain versions, and the CRC-16 with Python's too.
 - That nothing else panics, and that commands don't slow down as a connection ages.

@@ -129,10 +129,10 @@ fn run_commands(edit connection: listener.Connection, edit sent: Sent, edit sess
   claim if fails Refusal(_) { is_up_to_date(sent, session) }
 
   loop {
-    // This states rules 12 and 13 of the whole connection.
+    // This states rule 11 of the whole connection, and what rule 13 says of files.
     invariant is_up_to_date(sent, session) and session.is_following == Receiver.follow called
 
-    // This states rule 15, though no other proof needs it.
+    // This states what rule 13 says of the quota, though no other proof needs it.
     invariant not is_following_in_vain(session)
 
     connection.mark_idle()  // A shutdown doesn't wait for a connection that is between commands.
