@@ -16,10 +16,24 @@ fn with_frame_size(size: Str, scenario: fn()) {
 
 fn with_server(scenario: fn()) { with_frame_size("82", scenario) }
 
-// Sends bytes on the named connection, which stays open, and returns what arrives within a second.
+const closed = "(the connection closed)"
+
+// Sends bytes on the named connection. Returns what arrives within a second, and then `closed` if
+// the server hung up. It reads as it goes, or a follower and the server would wait for each other.
 fn send(connection: Str, bytes: [u8]) -> Text {
-  write_bytes(connection, bytes, 1s).bytes().utf8_lossy()
+  var text = "", rest = bytes
+  loop {
+    part = rest.first_items(50_000)
+    rest = rest[part.size..]
+    reply = write_bytes(connection, part, 1s)
+    text.add(reply.bytes().utf8_lossy())
+    if reply.is_closed() { return text + closed }
+    if rest.is_empty() { return text }
+  }
 }
+
+// How a conversation ends in an error.
+fn closed_with(error: Str) -> Text { "error {error}\n{closed}" }
 
 const digits: Text = "0123456789".repeat(20)
 const label = "7 200 4129a340"
@@ -48,6 +62,11 @@ fn marked(frames: [List<u8>]) -> List<u8> {
 }
 
 fn data_command(playback: [u8]) -> List<u8> { concat(["data {playback.size}\n", playback]) }
+
+// The playback in `data` commands of this size.
+fn data_commands(playback: [u8], size: Size) -> List<u8> {
+  playback.chunks(size).map(part => data_command(part)).flatten()
+}
 
 fn play(connection: Str, playback: [u8]) -> Text {
   send(connection, concat([data_command(playback), "end\n"]))
@@ -360,9 +379,7 @@ test "a caller who goes over the quota is told so, and nobody else is affected" 
     expect send("b", data_command(slipped_playback())) == ""
     expect send("a", List.filled_by(1024, id => "want {id} 1 0\n").join("")) == ""
     expect send("a", each(concat(["want {label}\n"]), data_command(slipped_playback()))) == ""
-    reply = write_bytes("a", each("report\n", "end\n"), 1s)
-    expect reply.bytes() == "error over quota\n"
-    expect reply.is_closed()
+    expect send("a", each("report\n", "end\n")) == closed_with("over quota")
     expect send("b", "end\n") == slipped_report
   })
 }
@@ -379,14 +396,8 @@ test "going over the quota for a moment counts, wherever the reads end" with sce
     expect send("a", "{wants}want 2 2 {crc.crc32(0, "xy").hex(8)}\n") == ""
     for part in command.chunks(size) { expect send("a", part) == "" }
     expect send("a", "report\n")
-      == "file 1 8 {crc.crc32(0, "abcdefgh").hex(8)}\nabcdefgh\nerror over quota\n"
+      == "file 1 8 {crc.crc32(0, "abcdefgh").hex(8)}\nabcdefgh\n" + closed_with("over quota")
   })
-}
-
-fn expect_refusal(connection: Str, command: Str, files: Str) {
-  reply = write_bytes(connection, command, 1s)
-  expect reply.bytes() == "{files}error over quota\n"
-  expect reply.is_closed()
 }
 
 fn all_handed_over(count: Int, size: Size) -> Text {
@@ -400,10 +411,10 @@ fn wants(count: Int) -> Text {
 test "the finished files come before the quota's error, however the data is divided"
     with scenarios {
   playback = marked(numbered_frames(2000, 100))
-  commands = playback.chunks(each(playback.size, 7)).map(part => data_command(part)).flatten()
+  commands = data_commands(playback, each(playback.size, 7))
   with_frame_size("1115", () => {
     expect send("a", commands) == ""
-    expect_refusal("a", "report\n", all_handed_over(933, 100))
+    expect send("a", "report\n") == all_handed_over(933, 100) + closed_with("over quota")
   })
 }
 
@@ -427,7 +438,7 @@ test "reports keep a long playback within the quota" with scenarios {
 test "playback is discarded once wants have gone over the quota" with scenarios {
   with_frame_size("1115", () => {
     expect send("a", concat([wants(1025), data_command(marked(numbered_frames(1, 100)))])) == ""
-    expect_refusal("a", "end\n", "")
+    expect send("a", "end\n") == closed_with("over quota")
   })
 }
 
@@ -438,7 +449,7 @@ test "a last hunt that goes over the quota is answered by its own end" with scen
   with_frame_size("1115", () => {
     expect send("a", concat([wants(1022), data_command(marked(frames))])) == ""
     expect send("a", "report\n").ends_with(" segments=0 malformed=0 corrupt=0 breaks=0\n")
-    expect_refusal("a", "end\n", all_handed_over(2, 100))
+    expect send("a", "end\n") == all_handed_over(2, 100) + closed_with("over quota")
   })
 }
 
@@ -446,7 +457,7 @@ test "a file that was handed over doesn't come again at the quota" with scenario
   with_frame_size("1115", () => {
     expect play("a", marked(numbered_frames(1, 100))).starts_with(handed_over(1, 100))
     expect send("a", concat([data_command(marked(numbered_frames(2, 100))), wants(1025)])) == ""
-    expect_refusal("a", "end\n", handed_over(2, 100))
+    expect send("a", "end\n") == handed_over(2, 100) + closed_with("over quota")
   })
 }
 
@@ -454,13 +465,13 @@ test "the other errors are the same over the quota" with scenarios {
   file = "file 1 0 00000000\n\n"
   with_server(() => {
     for caller in ["a", "b", "c"] { expect send(caller, "want 1 0 0\n{wants(1025)}") == "" }
-    expect send("a", "want 1 0 5\n") == "{file}error bad command\n"
+    expect send("a", "want 1 0 5\n") == file + closed_with("bad command")
     wait(9m)
     expect send("c", "data 1\nx") == ""
     wait(2m)
-    expect send("b", "") == "{file}error idle\n"
+    expect send("b", "") == file + closed_with("idle")
     send_sigterm()
-    expect send("c", "") == "error shutting down\n"
+    expect send("c", "") == closed_with("shutting down")
   })
 }
 
@@ -513,9 +524,7 @@ test "follow is for one connection, and takes no other word" with scenarios {
     expect send("a", "follow\n") == ""
     expect send("b", data_command(marked(three_frames()[..1]))) == ""
     expect send("a", "") == ""
-    reply = write_bytes("b", "follow now\n", 1s)
-    expect reply.bytes() == "{handed_over(1, 1083)}error bad command\n"
-    expect reply.is_closed()
+    expect send("b", "follow now\n") == handed_over(1, 1083) + closed_with("bad command")
   })
 }
 
@@ -543,7 +552,7 @@ test "a followed file comes before the error for a bad line just behind it" with
   line = each("play", "x".repeat(300))
   with_frame_size("1115", () => {
     expect send("a", concat(["follow\n", data_command(marked(three_frames())), "{line}\n"]))
-      == "{all_handed_over(3, 1083)}error bad command\n"
+      == all_handed_over(3, 1083) + closed_with("bad command")
   })
 }
 
@@ -557,29 +566,10 @@ test "silence and a shutdown get their errors after a followed file" with scenar
     wait(9m)
     expect send("c", "want 9 0 0\n") == "file 9 0 00000000\n\n"
     wait(2m)
-    for caller in ["a", "b"] { expect send(caller, "") == "error idle\n" }
+    for caller in ["a", "b"] { expect send(caller, "") == closed_with("idle") }
     send_sigterm()
-    expect send("c", "") == "error shutting down\n"
+    expect send("c", "") == closed_with("shutting down")
   })
-}
-
-const closed = "(the connection closed)"
-
-// Sends the bytes, reading as it goes. Returns what came, and then `closed` if the server hung up.
-fn converse(connection: Str, bytes: [u8]) -> Text {
-  var text = ""
-  for part in bytes.chunks(50_000) {
-    reply = write_bytes(connection, part, 1s)
-    text.add(reply.bytes().utf8_lossy())
-    if reply.is_closed() { return text + closed }
-  }
-
-  text
-}
-
-// Does that with the playback in `data` commands of this size.
-fn play_in_parts(connection: Str, playback: [u8], size: Size) -> Text {
-  converse(connection, playback.chunks(size).map(part => data_command(part)).flatten())
 }
 
 test "following keeps a long playback within the quota, even in one command" with scenarios {
@@ -587,7 +577,7 @@ test "following keeps a long playback within the quota, even in one command" wit
   size = each(1119, playback.size)
   with_frame_size("1115", () => {
     expect send("a", "follow\n") == ""
-    expect play_in_parts("a", playback, size) == all_handed_over(30, 100_000)
+    expect send("a", data_commands(playback, size)) == all_handed_over(30, 100_000)
     expect send("a", "end\n")
       == "done frames=2775 damaged=0 alignments=1 segments=3000 malformed=0 corrupt=0 breaks=0\n"
   })
@@ -598,16 +588,16 @@ test "a follower hears of the quota unasked, after its files" with scenarios {
     + recorder.file_packets(2, numbered_file(2, 2_000_000), 0, 2_000_000, 9, 1000)
   with_frame_size("1115", () => {
     expect send("a", "follow\n") == ""
-    expect play_in_parts("a", marked(recorder.frames_of(packets, 1115)), 1119)
-      == "{handed_over(1, 1000)}error over quota\n{closed}"
+    expect send("a", data_commands(marked(recorder.frames_of(packets, 1115)), 1119))
+      == handed_over(1, 1000) + closed_with("over quota")
   })
 }
 
 test "a follower hears of the quota partway through a data command" with scenarios {
   playback = marked(numbered_frames(2000, 100))
   with_frame_size("1115", () => {
-    expect converse("a", concat(["follow\ndata 1000000\n", playback]))
-      == "{all_handed_over(1023, 100)}error over quota\n{closed}"
+    expect send("a", concat(["follow\ndata 1000000\n", playback]))
+      == all_handed_over(1023, 100) + closed_with("over quota")
   })
 }
 
@@ -617,8 +607,8 @@ test "the followed files at the quota are the same however the data is divided" 
   size = each(7, 1119, 5000, playback.size)
   with_frame_size("1115", () => {
     expect send("a", "follow\n") == ""
-    expect play_in_parts("a", playback, size)
-      == "{all_handed_over(1023, 100)}error over quota\n{closed}"
+    expect send("a", data_commands(playback, size))
+      == all_handed_over(1023, 100) + closed_with("over quota")
   })
 }
 
@@ -626,18 +616,19 @@ test "a follow over the quota gets the waiting files and the error" with scenari
   playback = marked(numbered_frames(2000, 100))
   with_frame_size("1115", () => {
     expect send("a", data_command(playback)) == ""
-    expect_refusal("a", "follow\n", all_handed_over(933, 100))
+    expect send("a", "follow\n") == all_handed_over(933, 100) + closed_with("over quota")
 
     later_wants = List.filled_by(1099, i => "want {i + 2} 5 1\n").join("")
     expect send("b", concat([data_command(marked(three_frames()[..1])), later_wants])) == ""
-    expect_refusal("b", "follow\n", handed_over(1, 1083))
+    expect send("b", "follow\n") == handed_over(1, 1083) + closed_with("over quota")
   })
 }
 
 test "after follow, the want that goes over the quota sends its file and the error" with scenarios {
   with_server(() => {
     expect send("a", "follow\n{wants(1024)}") == ""
-    expect_refusal("a", "want 1 0 0\n{each("", "want 2 0 0\n")}", "file 1 0 00000000\n\n")
+    expect send("a", "want 1 0 0\n{each("", "want 2 0 0\n")}")
+      == "file 1 0 00000000\n\n" + closed_with("over quota")
   })
 }
 
@@ -819,7 +810,7 @@ test "a report lists several files and ranges, in order" with scenarios {
 test "a line may have 256 bytes" with scenarios {
   with_server(() => {
     expect send("a", "{"end".pad_end(256)}\n") == empty_report
-    expect send("a", "{"end".pad_end(257)}\n") == "error bad command\n"
+    expect send("a", "{"end".pad_end(257)}\n") == closed_with("bad command")
   })
 }
 
@@ -843,9 +834,7 @@ test "a bad line closes the connection" with scenarios {
     "x".repeat(300),
   )
   with_server(() => {
-    reply = write_bytes("a", "{line}\nend\n", 1s)
-    expect reply.bytes() == "error bad command\n"
-    expect reply.is_closed()
+    expect send("a", "{line}\nend\n") == closed_with("bad command")
   })
 }
 
@@ -855,7 +844,7 @@ test "a caller may be silent for ten minutes" with scenarios {
     wait(9m)
     expect send("a", "y") == ""
     wait(11m)
-    expect send("a", "") == "error idle\n"
+    expect send("a", "") == closed_with("idle")
   })
 }
 
@@ -864,9 +853,9 @@ test "the waiting files come before a bad line's error, unless a report had them
   stray = "{each("", "x".repeat(300))}\n{"y".repeat(100_000)}"
   files = all_handed_over(3, 1083)
   with_frame_size("1115", () => {
-    expect converse("a", concat([command, stray])) == "{files}error bad command\n{closed}"
-    expect converse("b", concat([command, "report\n", stray]))
-      == "{files}{full_count}error bad command\n{closed}"
+    expect send("a", concat([command, stray])) == files + closed_with("bad command")
+    expect send("b", concat([command, "report\n", stray]))
+      == files + full_count + closed_with("bad command")
   })
 }
 
@@ -877,7 +866,7 @@ test "the waiting files come before the error for silence, even inside a command
     wait(10m - 5s)
     expect send("a", "") == ""
     wait(5s)
-    expect converse("a", "more") == "{all_handed_over(3, 1083)}error idle\n{closed}"
+    expect send("a", "more") == all_handed_over(3, 1083) + closed_with("idle")
   })
 }
 
@@ -888,9 +877,9 @@ test "neither error starts a last hunt" with scenarios {
   with_frame_size("1115", () => {
     for caller in ["a", "b", "c"] { expect send(caller, data_command(marked(frames))) == "" }
     expect send("a", "end\n").starts_with(all_handed_over(2, 100))
-    expect send("b", "\n") == "{handed_over(1, 100)}error bad command\n"
+    expect send("b", "\n") == handed_over(1, 100) + closed_with("bad command")
     wait(11m)
-    expect send("c", "") == "{handed_over(1, 100)}error idle\n"
+    expect send("c", "") == handed_over(1, 100) + closed_with("idle")
   })
 }
 
@@ -945,7 +934,7 @@ test "a caller who is silent at any point has ten minutes, and no more" with sce
     if silence < 10m {
       expect send("a", conversation[at..]) == large_report
     } else {
-      expect write_bytes("a", "", 1s).is_closed()
+      expect send("a", "").ends_with(closed)
     }
   })
 }
@@ -974,9 +963,9 @@ test "a caller who is silent after a bad line has ten minutes to read its files"
   with_server(() => {
     send_without_reading("a", concat([data_command(large_playback()), "\n"]))
     wait(silence)
-    reply = write_bytes("a", "", 1s)
-    expect reply.is_closed()
-    expect (reply.bytes() == "{large_handed_over}error bad command\n") == (silence < 10m)
+    reply = send("a", "")
+    expect reply.ends_with(closed)
+    expect (reply == large_handed_over + closed_with("bad command")) == (silence < 10m)
   })
 }
 
@@ -987,7 +976,7 @@ test "a caller who is over the quota has ten minutes to read its files" with sce
       == ""
     send_without_reading("a", "report\n")
     wait(10m - 5s)
-    expect_refusal("a", "data 1\nxend\n", all_handed_over(count, 20_000))
+    expect send("a", "data 1\nxend\n") == all_handed_over(count, 20_000) + closed_with("over quota")
   })
 }
 
@@ -999,7 +988,7 @@ test "a shutdown doesn't wait for a caller who has yet to read the quota's error
     send_sigterm()
     expect since.exit_codes() == [0]
     expect checkpoint().at - since.at < 1000
-    expect_refusal("a", "", "")
+    expect send("a", "") == closed_with("over quota")
   })
 }
 
@@ -1010,6 +999,6 @@ test "a shutdown doesn't wait for an idle caller" with scenarios {
     send_sigterm()
     expect since.exit_codes() == [0]
     expect checkpoint().at - since.at < 1000
-    expect send("a", "") == "error shutting down\n"
+    expect send("a", "") == closed_with("shutting down")
   })
 }
