@@ -35,6 +35,30 @@ fn send(connection: Str, bytes: [u8]) -> Text {
 // How a conversation ends in an error.
 fn closed_with(error: Str) -> Text { "error {error}\n{closed}" }
 
+// A report's last line. With check bytes, `repairs` is the frames repaired and the bytes corrected.
+fn done(
+  frames: Int = 0,
+  damaged: Int = 0,
+  alignments: Int = 0,
+  segments: Int = 0,
+  malformed: Int = 0,
+  corrupt: Int = 0,
+  breaks: Int = 0,
+  repairs: (Int, Int)? = none,
+) -> Text {
+  var line = "done frames={frames} damaged={damaged} alignments={alignments} segments={segments}"
+  line.add(" malformed={malformed} corrupt={corrupt} breaks={breaks}")
+  if repairs is some((repaired, corrected)) {
+    line.add(" repaired={repaired} corrected={corrected}")
+  }
+
+  line + "\n"
+}
+
+expect done(1, 2, 3, 4, 5, 6, 7, (8, 9))
+  == "done frames=1 damaged=2 alignments=3 segments=4 malformed=5 corrupt=6 breaks=7"
+    + " repaired=8 corrected=9\n"
+
 const digits: Text = "0123456789".repeat(20)
 const label = "7 200 4129a340"
 
@@ -52,10 +76,7 @@ fn slipped_playback() -> List<u8> {
 }
 
 const slipped_report: Text = "partial {label}\nreplay 7 50 100\n"
-  + "done frames=3 damaged=1 alignments=2 segments=3 malformed=0 corrupt=0 breaks=1\n"
-
-const empty_report =
-  "done frames=0 damaged=0 alignments=0 segments=0 malformed=0 corrupt=0 breaks=0\n"
+  + done(frames: 3, damaged: 1, alignments: 2, segments: 3, breaks: 1)
 
 fn marked(frames: [List<u8>]) -> List<u8> {
   frames.flat_map(bytes => concat([recorder.marker, bytes]))
@@ -76,9 +97,8 @@ test "a slip is answered with a range, and its replay with the file" with scenar
   with_server(() => {
     expect play("a", slipped_playback()) == slipped_report
     expect play("a", recorder.to_bytes(played(50, 100)))
-      == "file {label}\n{digits}\n"
-        + "done frames=1 damaged=0 alignments=1 segments=1 malformed=0 corrupt=0 breaks=0\n"
-    expect send("a", "end\n") == empty_report
+      == "file {label}\n{digits}\n" + done(frames: 1, alignments: 1, segments: 1)
+    expect send("a", "end\n") == done()
   })
 }
 
@@ -98,21 +118,19 @@ test "a report partway through a frame doesn't disturb the playback" with scenar
   with_server(() => {
     expect send("a", data_command(playback[..100])) == ""
     expect send("a", "report\n")
-      == "partial {label}\nreplay 7 50 200\n"
-        + "done frames=1 damaged=0 alignments=1 segments=1 malformed=0 corrupt=0 breaks=0\n"
+      == "partial {label}\nreplay 7 50 200\n" + done(frames: 1, alignments: 1, segments: 1)
     expect play("a", playback[100..])
-      == "file {label}\n{digits}\n"
-        + "done frames=4 damaged=0 alignments=1 segments=4 malformed=0 corrupt=0 breaks=0\n"
+      == "file {label}\n{digits}\n" + done(frames: 4, alignments: 1, segments: 4)
   })
 }
 
 test "a wanted file is asked for even if none of it came" with scenarios {
   with_server(() => {
-    expect send("a", "want {label}\nend\n") == "partial {label}\nreplay 7 0 200\n{empty_report}"
+    expect send("a", "want {label}\nend\n") == "partial {label}\nreplay 7 0 200\n" + done()
     expect play("a", slipped_playback()) == slipped_report
 
     // Wanting it again loses nothing.
-    expect send("a", "want {label}\nend\n") == "partial {label}\nreplay 7 50 100\n{empty_report}"
+    expect send("a", "want {label}\nend\n") == "partial {label}\nreplay 7 50 100\n" + done()
   })
 }
 
@@ -198,9 +216,9 @@ test "a frame that's cut out cleanly, or damaged, is a break" with scenarios {
   files = handed_over(1, 1083) + handed_over(3, 1083)
   with_frame_size("1115", () => {
     expect play("a", marked([frames[0], frames[2]]))
-      == "{files}done frames=2 damaged=0 alignments=1 segments=2 malformed=0 corrupt=0 breaks=1\n"
+      == files + done(frames: 2, alignments: 1, segments: 2, breaks: 1)
     expect play("b", marked([frames[0], with_wrong_bit(frames[1]), frames[2]]))
-      == "{files}done frames=2 damaged=1 alignments=2 segments=2 malformed=0 corrupt=0 breaks=1\n"
+      == files + done(frames: 2, damaged: 1, alignments: 2, segments: 2, breaks: 1)
   })
 }
 
@@ -215,8 +233,7 @@ test "damage between counts that follow on is no break" with scenarios {
     filler(2, 41),
   ]
   with_frame_size("1115", () => {
-    expect play("a", marked(frames))
-      == "done frames=6 damaged=1 alignments=1 segments=0 malformed=0 corrupt=0 breaks=0\n"
+    expect play("a", marked(frames)) == done(frames: 6, damaged: 1, alignments: 1)
   })
 }
 
@@ -226,8 +243,7 @@ test "breaks are counted across a report, and afresh after an end" with scenario
   with_frame_size("1115", () => {
     expect send("a", data_command(fillers([5, 6]))) == ""
     expect send("a", "report\n").ends_with(" breaks=0\n")
-    expect play("a", fillers([6, 7, 100, 0, 1]))
-      == "done frames=7 damaged=0 alignments=1 segments=0 malformed=0 corrupt=0 breaks=3\n"
+    expect play("a", fillers([6, 7, 100, 0, 1])) == done(frames: 7, alignments: 1, breaks: 3)
     expect play("a", fillers([50])).ends_with(" breaks=0\n")
   })
 }
@@ -239,12 +255,13 @@ const sample: List<u8> = codec.from_hex(
     + "5AA238DA64E037976A6B13959748B950B5F0AC359954F007F73B65913352296D41FD"
 ) else panic("it's hex")
 
-const sample_report: Text = "file 7 2 d8932aac\nhi\n"
-  + "done frames=1 damaged=0 alignments=1 segments=1 malformed=0 corrupt=0 breaks=0"
+fn sample_report(repairs: (Int, Int)? = none) -> Text {
+  "file 7 2 d8932aac\nhi\n" + done(frames: 1, alignments: 1, segments: 1, repairs: repairs)
+}
 
 test "a randomized frame is read in either polarity, and only with the option" with scenarios {
   mask: u8 = each(0, 0xff)
-  (option, reply) = each(("--randomized", "{sample_report}\n"), ("", "{empty_report}"))
+  (option, reply) = each(("--randomized", sample_report()), ("", done()))
   with_options("--frame-size 34 {option}", () => {
     expect play("a", sample[..38].map(byte => byte ^ mask)) == reply
   })
@@ -254,10 +271,10 @@ test "the owner's sample is read, inverted or damaged, but not cut short" with s
   var damaged = copy sample
   damaged[4..36].fill(0)
   with_options("--frame-size 34 --rs-depth 2 --randomized", () => {
-    expect play("a", sample) == "{sample_report} repaired=0 corrected=0\n"
-    expect play("b", sample.map(byte => ~byte)) == "{sample_report} repaired=0 corrected=0\n"
-    expect play("c", damaged) == "{sample_report} repaired=1 corrected=32\n"
-    expect play("d", sample[..101]) == "{empty_report.trim()} repaired=0 corrected=0\n"
+    expect play("a", sample) == sample_report(repairs: (0, 0))
+    expect play("b", sample.map(byte => ~byte)) == sample_report(repairs: (0, 0))
+    expect play("c", damaged) == sample_report(repairs: (1, 32))
+    expect play("d", sample[..101]) == done(repairs: (0, 0))
   })
 }
 
@@ -277,28 +294,27 @@ fn with_inverted(take bytes: List<u8>, start: Int, end: Int, step: Int = 1) -> L
   bytes
 }
 
-fn all_three(repairs: Str) -> Text {
-  all_handed_over(3, 1083)
-    + "done frames=3 damaged=0 alignments=1 segments=3 malformed=0 corrupt=0 breaks=0 {repairs}\n"
+fn all_three(repairs: (Int, Int)) -> Text {
+  all_handed_over(3, 1083) + done(frames: 3, alignments: 1, segments: 3, repairs: repairs)
 }
 
-fn without_second(repairs: Str = "repaired=0 corrected=0") -> Text {
+fn without_second(repairs: (Int, Int) = (0, 0)) -> Text {
   handed_over(1, 1083)
     + handed_over(3, 1083)
-    + "done frames=2 damaged=1 alignments=2 segments=2 malformed=0 corrupt=0 breaks=1 {repairs}\n"
+    + done(frames: 2, damaged: 1, alignments: 2, segments: 2, breaks: 1, repairs: repairs)
 }
 
 test "a last frame that's cut short is damaged at the end, and not in a report" with scenarios {
   playback = marked(three_frames())
   files = all_handed_over(2, 1083)
-  clean = "done frames=2 damaged=0 alignments=1 segments=2 malformed=0 corrupt=0 breaks=0\n"
-  damaged = clean.replace("damaged=0", "damaged=1")
+  clean = done(frames: 2, alignments: 1, segments: 2)
+  damaged = done(frames: 2, damaged: 1, alignments: 1, segments: 2)
   with_frame_size("1115", () => {
     expect send("a", concat([data_command(playback[..3 * 1119 - 1]), "report\n"])) == files + clean
     expect send("a", "end\n") == damaged
     expect play("b", playback[..2 * 1119 + 4]) == files + damaged
     expect play("c", playback[..2 * 1119 + 3]) == files + clean
-    expect play("d", playback[..1119 - 1]) == empty_report
+    expect play("d", playback[..1119 - 1]) == done()
   })
 }
 
@@ -307,9 +323,7 @@ test "a slip just before the last frame doesn't look clean" with scenarios {
   var playback = marked(blocks_of(recorder.frames_of(packets, 1115)))
   playback.remove(1279 - 10)
   with_check_bytes(() => {
-    expect play("a", playback)
-      == "done frames=2 damaged=1 alignments=2 segments=0 malformed=0 corrupt=0 breaks=0 "
-        + "repaired=1 corrected=10\n"
+    expect play("a", playback) == done(frames: 2, damaged: 1, alignments: 2, repairs: (1, 10))
   })
 }
 
@@ -317,7 +331,7 @@ test "a burst of 80 bytes is repaired, and one of 81 costs its frame" with scena
   [first, second, third] = blocks_of(three_frames()) else panic("there are three")
   with_check_bytes(() => {
     expect play("a", marked([first, with_inverted(second, 100, 180), third]))
-      == all_three("repaired=1 corrected=80")
+      == all_three(repairs: (1, 80))
     expect play("b", marked([first, with_inverted(second, 100, 181), third])) == without_second()
   })
 }
@@ -328,7 +342,7 @@ test "a frame needs both its codewords and its CRC" with scenarios {
   for i, error in [u8(0x01), 0x10, 0x21] { unnoticed[100 + i] ^= error }
   born_wrong = blocks_of([with_wrong_bit(three_frames()[1])])[0]
   with_check_bytes(() => {
-    expect play("a", marked([first, unnoticed, third])) == all_three("repaired=1 corrected=3")
+    expect play("a", marked([first, unnoticed, third])) == all_three(repairs: (1, 3))
     expect play("b", marked([first, with_inverted(second, 1115, 1196, 5), third]))
       == without_second()
     expect play("c", marked([first, born_wrong, third])) == without_second()
@@ -342,13 +356,12 @@ test "a first marker may have three wrong bits, which count as no repair" with s
   var playback = marked(blocks_of(three_frames()))
   with_check_bytes(() => {
     playback[0] ^= 0xe0
-    expect play("a", playback) == all_three("repaired=0 corrected=0")
+    expect play("a", playback) == all_three(repairs: (0, 0))
     playback[0] ^= 0x10
     expect play("b", playback)
       == handed_over(2, 1083)
         + handed_over(3, 1083)
-        + "done frames=2 damaged=0 alignments=1 segments=2 malformed=0 corrupt=0 breaks=0 "
-        + "repaired=0 corrected=0\n"
+        + done(frames: 2, alignments: 1, segments: 2, repairs: (0, 0))
   })
 }
 
@@ -359,7 +372,7 @@ test "after a slip, a damaged block is found behind a damaged marker" with scena
   recorder.invert(edit bits[2 * period + 32..][..8])
   bits.remove_range(period + 32 + 8 * 600, period + 32 + 8 * 600 + 3)
   with_check_bytes(() => {
-    expect play("a", recorder.to_bytes(bits)) == without_second("repaired=1 corrected=1")
+    expect play("a", recorder.to_bytes(bits)) == without_second(repairs: (1, 1))
   })
 }
 
@@ -475,8 +488,7 @@ test "the other errors are the same over the quota" with scenarios {
   })
 }
 
-const full_count =
-  "done frames=3 damaged=0 alignments=1 segments=3 malformed=0 corrupt=0 breaks=0\n"
+const three_frames_done: Text = done(frames: 3, alignments: 1, segments: 3)
 
 test "after follow, files come unasked, and no report repeats them" with scenarios {
   frames = three_frames()
@@ -485,7 +497,7 @@ test "after follow, files come unasked, and no report repeats them" with scenari
     expect send("a", data_command(marked(frames[..1]))) == handed_over(1, 1083)
     expect send("a", data_command(marked(frames[1..])))
       == handed_over(2, 1083) + handed_over(3, 1083)
-    expect send("a", "end\n") == full_count
+    expect send("a", "end\n") == three_frames_done
   })
 }
 
@@ -495,7 +507,7 @@ test "follow is answered with the waiting files, and a second one changes nothin
     expect send("a", data_command(marked(frames[..2]))) == ""
     expect send("a", "follow\n") == all_handed_over(2, 1083)
     expect send("a", concat(["follow\n", data_command(marked(frames[2..])), "report\n"]))
-      == handed_over(3, 1083) + full_count
+      == handed_over(3, 1083) + three_frames_done
   })
 }
 
@@ -504,10 +516,9 @@ test "a followed file comes with its last byte, and not again in the next playba
   with_frame_size("1115", () => {
     expect send("a", concat(["follow\n", data_command(playback[..1118])])) == ""
     expect send("a", data_command(playback[1118..1119])) == handed_over(1, 1083)
-    expect send("a", "end\n")
-      == "done frames=1 damaged=0 alignments=1 segments=1 malformed=0 corrupt=0 breaks=0\n"
+    expect send("a", "end\n") == done(frames: 1, alignments: 1, segments: 1)
     expect send("a", data_command(playback)) == handed_over(2, 1083) + handed_over(3, 1083)
-    expect send("a", "end\n") == full_count
+    expect send("a", "end\n") == three_frames_done
   })
 }
 
@@ -515,7 +526,7 @@ test "after follow, a want sends an empty file, and only a report tells of anoth
   with_frame_size("1115", () => {
     expect send("a", "follow\nwant 9 0 0\n") == "file 9 0 00000000\n\n"
     expect send("a", "want 5 10 1\n") == ""
-    expect send("a", "report\n") == "partial 5 10 00000001\nreplay 5 0 10\n{empty_report}"
+    expect send("a", "report\n") == "partial 5 10 00000001\nreplay 5 0 10\n" + done()
   })
 }
 
@@ -542,9 +553,7 @@ test "after follow, a file that only the last hunt finds comes once, in its repo
   with_frame_size("1115", () => {
     expect send("a", concat(["follow\n", data_command(marked(frames))])) == ""
     expect send("a", "end\nend\n")
-      == handed_over(1, 100)
-        + "done frames=4 damaged=2 alignments=2 segments=1 malformed=0 corrupt=0 breaks=0\n"
-        + empty_report
+      == handed_over(1, 100) + done(frames: 4, damaged: 2, alignments: 2, segments: 1) + done()
   })
 }
 
@@ -578,8 +587,7 @@ test "following keeps a long playback within the quota, even in one command" wit
   with_frame_size("1115", () => {
     expect send("a", "follow\n") == ""
     expect send("a", data_commands(playback, size)) == all_handed_over(30, 100_000)
-    expect send("a", "end\n")
-      == "done frames=2775 damaged=0 alignments=1 segments=3000 malformed=0 corrupt=0 breaks=0\n"
+    expect send("a", "end\n") == done(frames: 2775, alignments: 1, segments: 3000)
   })
 }
 
@@ -718,9 +726,14 @@ fn Model.report(edit self) -> Text {
     }
   }
 
-  text.add("done frames={@frames} damaged=0 alignments={min(@frames, 1)} ")
-  text.add("segments={@frames - @malformed} malformed={@malformed} corrupt={@corrupt} ")
-  text + "breaks={@breaks}\n"
+  text + done(
+    frames: @frames,
+    alignments: min(@frames, 1),
+    segments: @frames - @malformed,
+    malformed: @malformed,
+    corrupt: @corrupt,
+    breaks: @breaks,
+  )
 }
 
 // Plays a packet in a frame of its own.
@@ -809,7 +822,7 @@ test "a report lists several files and ranges, in order" with scenarios {
 
 test "a line may have 256 bytes" with scenarios {
   with_server(() => {
-    expect send("a", "{"end".pad_end(256)}\n") == empty_report
+    expect send("a", "{"end".pad_end(256)}\n") == done()
     expect send("a", "{"end".pad_end(257)}\n") == closed_with("bad command")
   })
 }
@@ -817,7 +830,7 @@ test "a line may have 256 bytes" with scenarios {
 test "playback isn't mistaken for commands, and only its end is answered" with scenarios {
   with_server(() => {
     expect send("a", "data 4\nend\ndata 0\n") == ""
-    expect send("a", "end\n") == empty_report
+    expect send("a", "end\n") == done()
   })
 }
 
@@ -855,7 +868,7 @@ test "the waiting files come before a bad line's error, unless a report had them
   with_frame_size("1115", () => {
     expect send("a", concat([command, stray])) == files + closed_with("bad command")
     expect send("b", concat([command, "report\n", stray]))
-      == files + full_count + closed_with("bad command")
+      == files + three_frames_done + closed_with("bad command")
   })
 }
 
@@ -893,8 +906,7 @@ fn large_playback() -> List<u8> {
 
 const large_handed_over: Text = "file 7 100000 {crc.crc32(0, large_file).hex(8)}\n{large_file}\n"
 
-const large_report: Text = large_handed_over
-  + "done frames=1390 damaged=0 alignments=1 segments=2 malformed=0 corrupt=0 breaks=0\n"
+const large_report: Text = large_handed_over + done(frames: 1390, alignments: 1, segments: 2)
 
 fn send_without_reading(connection: Str, bytes: [u8]) {
   expect write_bytes(connection, bytes, 0s).bytes().is_empty()
