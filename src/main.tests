@@ -10,11 +10,12 @@ fn with_options(options: Str, scenario: fn()) {
   scenarios.run(main, settings: settings, scenario)
 }
 
-fn with_frame_size(size: Str, scenario: fn()) {
-  with_options("--frame-size {size} --apid 9 --quota-mib 1", scenario)
-}
+// The tests' files aren't in the default application's packets, so `--apid` has to work.
+const apid = 9
 
-fn with_server(scenario: fn()) { with_frame_size("82", scenario) }
+fn with_server(frame_size: Int = 1115, quota_mib: Int = 1024, scenario: fn()) {
+  with_options("--frame-size {frame_size} --apid {apid} --quota-mib {quota_mib}", scenario)
+}
 
 const closed = "(the connection closed)"
 
@@ -64,7 +65,7 @@ const label = "7 200 4129a340"
 
 // Plays part of `digits` as file 7. Each 50 bytes of it fill one frame.
 fn played(start: Int, end: Int) -> List<Bool> {
-  recorder.stream(recorder.frames_of(recorder.file_packets(7, digits, start, end, apid: 9), 82))
+  recorder.stream(recorder.frames_of(recorder.file_packets(7, digits, start, end, apid), 82))
 }
 
 // The whole file, but the stream loses three bits and inverts in its second frame.
@@ -94,7 +95,7 @@ fn play(connection: Str, playback: [u8]) -> Text {
 }
 
 test "a slip is answered with a range, and its replay with the file" with scenarios {
-  with_server(() => {
+  with_server(frame_size: 82, () => {
     expect play("a", slipped_playback()) == slipped_report
     expect play("a", recorder.to_bytes(played(50, 100)))
       == "file {label}\n{digits}\n" + done(frames: 1, alignments: 1, segments: 1)
@@ -104,7 +105,7 @@ test "a slip is answered with a range, and its replay with the file" with scenar
 
 test "the reply is the same however the stream is divided among reads and commands" with scenarios {
   size = each(1, 5, 86)
-  with_server(() => {
+  with_server(frame_size: 82, () => {
     for part in data_command(slipped_playback()).chunks(size) { expect send("a", part) == "" }
     expect send("a", "end\n") == slipped_report
 
@@ -115,7 +116,7 @@ test "the reply is the same however the stream is divided among reads and comman
 
 test "a report partway through a frame doesn't disturb the playback" with scenarios {
   playback = recorder.to_bytes(played(0, 200))
-  with_server(() => {
+  with_server(frame_size: 82, () => {
     expect send("a", data_command(playback[..100])) == ""
     expect send("a", "report\n")
       == "partial {label}\nreplay 7 50 200\n" + done(frames: 1, alignments: 1, segments: 1)
@@ -125,7 +126,7 @@ test "a report partway through a frame doesn't disturb the playback" with scenar
 }
 
 test "a wanted file is asked for even if none of it came" with scenarios {
-  with_server(() => {
+  with_server(frame_size: 82, () => {
     expect send("a", "want {label}\nend\n") == "partial {label}\nreplay 7 0 200\n" + done()
     expect play("a", slipped_playback()) == slipped_report
 
@@ -147,7 +148,7 @@ fn handed_over(id: Int, size: Size) -> Text {
 fn numbered_frames(count: Int, size: Size, segment_size: Size = 1000) -> List<List<u8>> {
   var packets = List<List<u8>>()
   for id in 1..=count {
-    packets.append(recorder.file_packets(id, numbered_file(id, size), 0, size, 9, segment_size))
+    packets.append(recorder.file_packets(id, numbered_file(id, size), 0, size, apid, segment_size))
   }
 
   recorder.frames_of(packets, 1115)
@@ -164,7 +165,7 @@ fn with_wrong_bit(take bytes: List<u8>) -> List<u8> {
 
 // Plays part of a file of 3,249 bytes. Each 1,083 bytes of it fill one frame.
 fn long_file_frames(start: Int = 0, end: Int = 3249) -> List<List<u8>> {
-  recorder.frames_of(recorder.file_packets(1, numbered_file(1, 3249), start, end, 9, 1083), 1115)
+  recorder.frames_of(recorder.file_packets(1, numbered_file(1, 3249), start, end, apid, 1083), 1115)
 }
 
 // The first recording lacks one frame, and another has damage that passes the CRC-16.
@@ -186,7 +187,7 @@ fn later_pass(playbacks: [List<u8>]) -> Text {
 test "a later pass needs the first recording and every replay since" with scenarios {
   recording = flawed_recording(lost: 1, spoiled: 0)
   (middle, whole) = (marked(long_file_frames(1083, 2166)), marked(long_file_frames()))
-  with_frame_size("1115", () => {
+  with_server(() => {
     expect later_pass([recording]).contains("\nreplay 1 1083 2166\ndone ")
     reply = later_pass([recording, middle])
     expect reply.contains("\nreplay 1 0 3249\ndone ") and reply.contains(" corrupt=1 ")
@@ -199,7 +200,7 @@ test "a later pass needs the first recording and every replay since" with scenar
 
 test "two clean replays on later passes finish a file, whichever frames were hit" with scenarios {
   var playbacks = [flawed_recording(lost: each(0..3), spoiled: each(0..3))].list()
-  with_frame_size("1115", () => {
+  with_server(() => {
     for _ in 0..2 {
       line =
         later_pass(playbacks).lines().first_where(line => line.starts_with("replay ")) else break
@@ -214,7 +215,7 @@ test "two clean replays on later passes finish a file, whichever frames were hit
 test "a frame that's cut out cleanly, or damaged, is a break" with scenarios {
   frames = numbered_frames(3, 1083, segment_size: 1083)
   files = handed_over(1, 1083) + handed_over(3, 1083)
-  with_frame_size("1115", () => {
+  with_server(() => {
     expect play("a", marked([frames[0], frames[2]]))
       == files + done(frames: 2, alignments: 1, segments: 2, breaks: 1)
     expect play("b", marked([frames[0], with_wrong_bit(frames[1]), frames[2]]))
@@ -232,7 +233,7 @@ test "damage between counts that follow on is no break" with scenarios {
     filler(1, 0),
     filler(2, 41),
   ]
-  with_frame_size("1115", () => {
+  with_server(() => {
     expect play("a", marked(frames)) == done(frames: 6, damaged: 1, alignments: 1)
   })
 }
@@ -240,7 +241,7 @@ test "damage between counts that follow on is no break" with scenarios {
 fn fillers(counts: [Int]) -> List<u8> { marked(counts.map(count => filler(1, count))) }
 
 test "breaks are counted across a report, and afresh after an end" with scenarios {
-  with_frame_size("1115", () => {
+  with_server(() => {
     expect send("a", data_command(fillers([5, 6]))) == ""
     expect send("a", "report\n").ends_with(" breaks=0\n")
     expect play("a", fillers([6, 7, 100, 0, 1])) == done(frames: 7, alignments: 1, breaks: 3)
@@ -279,7 +280,7 @@ test "the owner's sample is read, inverted or damaged, but not cut short" with s
 }
 
 fn with_check_bytes(scenario: fn()) {
-  with_options("--rs-depth 5 --randomized --apid 9 --quota-mib 1", scenario)
+  with_options("--rs-depth 5 --randomized --apid {apid}", scenario)
 }
 
 fn blocks_of(frames: [List<u8>]) -> List<List<u8>> {
@@ -309,7 +310,7 @@ test "a last frame that's cut short is damaged at the end, and not in a report" 
   files = all_handed_over(2, 1083)
   clean = done(frames: 2, alignments: 1, segments: 2)
   damaged = done(frames: 2, damaged: 1, alignments: 1, segments: 2)
-  with_frame_size("1115", () => {
+  with_server(() => {
     expect send("a", concat([data_command(playback[..3 * 1119 - 1]), "report\n"])) == files + clean
     expect send("a", "end\n") == damaged
     expect play("b", playback[..2 * 1119 + 4]) == files + damaged
@@ -319,7 +320,7 @@ test "a last frame that's cut short is damaged at the end, and not in a report" 
 }
 
 test "a slip just before the last frame doesn't look clean" with scenarios {
-  packets = recorder.file_packets(1, numbered_file(1, 2000), 0, 2000, 9, 2000)
+  packets = recorder.file_packets(1, numbered_file(1, 2000), 0, 2000, apid, 2000)
   var playback = marked(blocks_of(recorder.frames_of(packets, 1115)))
   playback.remove(1279 - 10)
   with_check_bytes(() => {
@@ -388,7 +389,7 @@ test "repairs are counted across a report, and afresh after an end" with scenari
 }
 
 test "a caller who goes over the quota is told so, and nobody else is affected" with scenarios {
-  with_server(() => {
+  with_server(frame_size: 82, quota_mib: 1, () => {
     expect send("b", data_command(slipped_playback())) == ""
     expect send("a", List.filled_by(1024, id => "want {id} 1 0\n").join("")) == ""
     expect send("a", each(concat(["want {label}\n"]), data_command(slipped_playback()))) == ""
@@ -399,12 +400,11 @@ test "a caller who goes over the quota is told so, and nobody else is affected" 
 
 test "going over the quota for a moment counts, wherever the reads end" with scenarios {
   // The file's eight pieces are too many, but what's held once they're joined isn't.
-  var packets =
-    List.filled_by(8, at => recorder.file_packets(1, "abcdefgh", at, at + 1, apid: 9)[0])
-  packets.append(recorder.file_packets(2, "xy", 0, 1, apid: 9))
+  var packets = List.filled_by(8, at => recorder.file_packets(1, "abcdefgh", at, at + 1, apid)[0])
+  packets.append(recorder.file_packets(2, "xy", 0, 1, apid))
   command = data_command(recorder.to_bytes(recorder.stream(recorder.frames_of(packets, 82))))
   size = each(1, 86, command.size)
-  with_server(() => {
+  with_server(frame_size: 82, quota_mib: 1, () => {
     wants = List.filled_by(1021, id => "want {id} 1 0\n").join("")
     expect send("a", "{wants}want 2 2 {crc.crc32(0, "xy").hex(8)}\n") == ""
     for part in command.chunks(size) { expect send("a", part) == "" }
@@ -425,7 +425,7 @@ test "the finished files come before the quota's error, however the data is divi
     with scenarios {
   playback = marked(numbered_frames(2000, 100))
   commands = data_commands(playback, each(playback.size, 7))
-  with_frame_size("1115", () => {
+  with_server(quota_mib: 1, () => {
     expect send("a", commands) == ""
     expect send("a", "report\n") == all_handed_over(933, 100) + closed_with("over quota")
   })
@@ -433,7 +433,7 @@ test "the finished files come before the quota's error, however the data is divi
 
 test "reports keep a long playback within the quota" with scenarios {
   parts = numbered_frames(20, 100_000).chunks(400).map(frames => marked(frames))
-  with_frame_size("1115", () => {
+  with_server(quota_mib: 1, () => {
     var replies = ""
     for part in parts {
       replies.add(send("a", concat([data_command(part), "report\n"])))
@@ -449,7 +449,7 @@ test "reports keep a long playback within the quota" with scenarios {
 }
 
 test "playback is discarded once wants have gone over the quota" with scenarios {
-  with_frame_size("1115", () => {
+  with_server(quota_mib: 1, () => {
     expect send("a", concat([wants(1025), data_command(marked(numbered_frames(1, 100)))])) == ""
     expect send("a", "end\n") == closed_with("over quota")
   })
@@ -459,7 +459,7 @@ test "a last hunt that goes over the quota is answered by its own end" with scen
   // The fourth frame is damaged and short, so only the last hunt finds the fifth, with its files.
   frames =
     [filler(2, 0), filler(2, 1), filler(2, 2), copy filler(2, 3)[2..]] + numbered_frames(5, 100)
-  with_frame_size("1115", () => {
+  with_server(quota_mib: 1, () => {
     expect send("a", concat([wants(1022), data_command(marked(frames))])) == ""
     expect send("a", "report\n").ends_with(" segments=0 malformed=0 corrupt=0 breaks=0\n")
     expect send("a", "end\n") == all_handed_over(2, 100) + closed_with("over quota")
@@ -467,7 +467,7 @@ test "a last hunt that goes over the quota is answered by its own end" with scen
 }
 
 test "a file that was handed over doesn't come again at the quota" with scenarios {
-  with_frame_size("1115", () => {
+  with_server(quota_mib: 1, () => {
     expect play("a", marked(numbered_frames(1, 100))).starts_with(handed_over(1, 100))
     expect send("a", concat([data_command(marked(numbered_frames(2, 100))), wants(1025)])) == ""
     expect send("a", "end\n") == handed_over(2, 100) + closed_with("over quota")
@@ -476,7 +476,7 @@ test "a file that was handed over doesn't come again at the quota" with scenario
 
 test "the other errors are the same over the quota" with scenarios {
   file = "file 1 0 00000000\n\n"
-  with_server(() => {
+  with_server(frame_size: 82, quota_mib: 1, () => {
     for caller in ["a", "b", "c"] { expect send(caller, "want 1 0 0\n{wants(1025)}") == "" }
     expect send("a", "want 1 0 5\n") == file + closed_with("bad command")
     wait(9m)
@@ -492,7 +492,7 @@ const three_frames_done: Text = done(frames: 3, alignments: 1, segments: 3)
 
 test "after follow, files come unasked, and no report repeats them" with scenarios {
   frames = three_frames()
-  with_frame_size("1115", () => {
+  with_server(() => {
     expect send("a", "follow\n") == ""
     expect send("a", data_command(marked(frames[..1]))) == handed_over(1, 1083)
     expect send("a", data_command(marked(frames[1..])))
@@ -503,7 +503,7 @@ test "after follow, files come unasked, and no report repeats them" with scenari
 
 test "follow is answered with the waiting files, and a second one changes nothing" with scenarios {
   frames = three_frames()
-  with_frame_size("1115", () => {
+  with_server(() => {
     expect send("a", data_command(marked(frames[..2]))) == ""
     expect send("a", "follow\n") == all_handed_over(2, 1083)
     expect send("a", concat(["follow\n", data_command(marked(frames[2..])), "report\n"]))
@@ -513,7 +513,7 @@ test "follow is answered with the waiting files, and a second one changes nothin
 
 test "a followed file comes with its last byte, and not again in the next playback" with scenarios {
   playback = marked(three_frames())
-  with_frame_size("1115", () => {
+  with_server(() => {
     expect send("a", concat(["follow\n", data_command(playback[..1118])])) == ""
     expect send("a", data_command(playback[1118..1119])) == handed_over(1, 1083)
     expect send("a", "end\n") == done(frames: 1, alignments: 1, segments: 1)
@@ -523,7 +523,7 @@ test "a followed file comes with its last byte, and not again in the next playba
 }
 
 test "after follow, a want sends an empty file, and only a report tells of another" with scenarios {
-  with_frame_size("1115", () => {
+  with_server(() => {
     expect send("a", "follow\nwant 9 0 0\n") == "file 9 0 00000000\n\n"
     expect send("a", "want 5 10 1\n") == ""
     expect send("a", "report\n") == "partial 5 10 00000001\nreplay 5 0 10\n" + done()
@@ -531,7 +531,7 @@ test "after follow, a want sends an empty file, and only a report tells of anoth
 }
 
 test "follow is for one connection, and takes no other word" with scenarios {
-  with_frame_size("1115", () => {
+  with_server(() => {
     expect send("a", "follow\n") == ""
     expect send("b", data_command(marked(three_frames()[..1]))) == ""
     expect send("a", "") == ""
@@ -541,7 +541,7 @@ test "follow is for one connection, and takes no other word" with scenarios {
 
 test "a followed file comes without the rest of its data command" with scenarios {
   command = data_command(marked(three_frames()))
-  with_frame_size("1115", () => {
+  with_server(() => {
     expect send("a", concat(["follow\n", command[..1500]])) == handed_over(1, 1083)
     expect send("a", command[1500..]) == handed_over(2, 1083) + handed_over(3, 1083)
   })
@@ -550,7 +550,7 @@ test "a followed file comes without the rest of its data command" with scenarios
 test "after follow, a file that only the last hunt finds comes once, in its report" with scenarios {
   frames =
     [filler(2, 0), filler(2, 1), filler(2, 2), copy filler(2, 3)[2..]] + numbered_frames(1, 100)
-  with_frame_size("1115", () => {
+  with_server(() => {
     expect send("a", concat(["follow\n", data_command(marked(frames))])) == ""
     expect send("a", "end\nend\n")
       == handed_over(1, 100) + done(frames: 4, damaged: 2, alignments: 2, segments: 1) + done()
@@ -559,7 +559,7 @@ test "after follow, a file that only the last hunt finds comes once, in its repo
 
 test "a followed file comes before the error for a bad line just behind it" with scenarios {
   line = each("play", "x".repeat(300))
-  with_frame_size("1115", () => {
+  with_server(() => {
     expect send("a", concat(["follow\n", data_command(marked(three_frames())), "{line}\n"]))
       == all_handed_over(3, 1083) + closed_with("bad command")
   })
@@ -567,7 +567,7 @@ test "a followed file comes before the error for a bad line just behind it" with
 
 test "silence and a shutdown get their errors after a followed file" with scenarios {
   playback = marked(three_frames()[..1])
-  with_frame_size("1115", () => {
+  with_server(() => {
     for (caller, size) in [("a", 1119), ("b", 2000), ("c", 1119)] {
       expect send(caller, concat(["follow\ndata {size}\n", playback])) == handed_over(1, 1083)
     }
@@ -584,7 +584,7 @@ test "silence and a shutdown get their errors after a followed file" with scenar
 test "following keeps a long playback within the quota, even in one command" with scenarios {
   playback = marked(numbered_frames(30, 100_000))
   size = each(1119, playback.size)
-  with_frame_size("1115", () => {
+  with_server(quota_mib: 1, () => {
     expect send("a", "follow\n") == ""
     expect send("a", data_commands(playback, size)) == all_handed_over(30, 100_000)
     expect send("a", "end\n") == done(frames: 2775, alignments: 1, segments: 3000)
@@ -592,9 +592,9 @@ test "following keeps a long playback within the quota, even in one command" wit
 }
 
 test "a follower hears of the quota unasked, after its files" with scenarios {
-  packets = recorder.file_packets(1, numbered_file(1, 1000), 0, 1000, 9, 1000)
-    + recorder.file_packets(2, numbered_file(2, 2_000_000), 0, 2_000_000, 9, 1000)
-  with_frame_size("1115", () => {
+  packets = recorder.file_packets(1, numbered_file(1, 1000), 0, 1000, apid, 1000)
+    + recorder.file_packets(2, numbered_file(2, 2_000_000), 0, 2_000_000, apid, 1000)
+  with_server(quota_mib: 1, () => {
     expect send("a", "follow\n") == ""
     expect send("a", data_commands(marked(recorder.frames_of(packets, 1115)), 1119))
       == handed_over(1, 1000) + closed_with("over quota")
@@ -603,7 +603,7 @@ test "a follower hears of the quota unasked, after its files" with scenarios {
 
 test "a follower hears of the quota partway through a data command" with scenarios {
   playback = marked(numbered_frames(2000, 100))
-  with_frame_size("1115", () => {
+  with_server(quota_mib: 1, () => {
     expect send("a", concat(["follow\ndata 1000000\n", playback]))
       == all_handed_over(1023, 100) + closed_with("over quota")
   })
@@ -613,7 +613,7 @@ test "the followed files at the quota are the same however the data is divided" 
   // File 1023 goes over the quota, with the eight that were finished before it in its frame.
   playback = marked(numbered_frames(2000, 100))
   size = each(7, 1119, 5000, playback.size)
-  with_frame_size("1115", () => {
+  with_server(quota_mib: 1, () => {
     expect send("a", "follow\n") == ""
     expect send("a", data_commands(playback, size))
       == all_handed_over(1023, 100) + closed_with("over quota")
@@ -622,7 +622,7 @@ test "the followed files at the quota are the same however the data is divided" 
 
 test "a follow over the quota gets the waiting files and the error" with scenarios {
   playback = marked(numbered_frames(2000, 100))
-  with_frame_size("1115", () => {
+  with_server(quota_mib: 1, () => {
     expect send("a", data_command(playback)) == ""
     expect send("a", "follow\n") == all_handed_over(933, 100) + closed_with("over quota")
 
@@ -633,7 +633,7 @@ test "a follow over the quota gets the waiting files and the error" with scenari
 }
 
 test "after follow, the want that goes over the quota sends its file and the error" with scenarios {
-  with_server(() => {
+  with_server(frame_size: 82, quota_mib: 1, () => {
     expect send("a", "follow\n{wants(1024)}") == ""
     expect send("a", "want 1 0 0\n{each("", "want 2 0 0\n")}")
       == "file 1 0 00000000\n\n" + closed_with("over quota")
@@ -641,7 +641,7 @@ test "after follow, the want that goes over the quota sends its file and the err
 }
 
 test "callers who send halves of one file at once don't see each other's" with scenarios {
-  with_server(() => {
+  with_server(frame_size: 82, () => {
     replies = simulate(only: [], () => tasks.map_index(2, i => {
       play("caller-{i}", recorder.to_bytes(played(100 * i, 100 * i + 100)))
     }))
@@ -752,14 +752,14 @@ fn Model.perform(edit self, action: Action) {
       (id, contents) = originals[which]
       start = offset % contents.size
       packet =
-        recorder.file_packets(id, contents, start, min(start + length, contents.size), apid: 9)[0]
+        recorder.file_packets(id, contents, start, min(start + length, contents.size), apid)[0]
       @add(which, start, packet[22..])
       @play(packet)
     }
     :spoil(which, offset) => {
       (id, contents) = originals[which]
       at = offset % contents.size
-      var packet = copy recorder.file_packets(id, contents, at, at + 1, apid: 9)[0]
+      var packet = copy recorder.file_packets(id, contents, at, at + 1, apid)[0]
       packet[22] = '?'
       @add(which, at, "?")
       @play(packet)
@@ -789,7 +789,7 @@ fn Model.perform(edit self, action: Action) {
 }
 
 fn expect_agreement(actions: [Action]) {
-  with_server(() => {
+  with_server(frame_size: 82, () => {
     var model = Model {}
     for action in actions { model.perform(action) }
     model.perform(:end)
@@ -821,14 +821,14 @@ test "a report lists several files and ranges, in order" with scenarios {
 }
 
 test "a line may have 256 bytes" with scenarios {
-  with_server(() => {
+  with_server(frame_size: 82, () => {
     expect send("a", "{"end".pad_end(256)}\n") == done()
     expect send("a", "{"end".pad_end(257)}\n") == closed_with("bad command")
   })
 }
 
 test "playback isn't mistaken for commands, and only its end is answered" with scenarios {
-  with_server(() => {
+  with_server(frame_size: 82, () => {
     expect send("a", "data 4\nend\ndata 0\n") == ""
     expect send("a", "end\n") == done()
   })
@@ -846,13 +846,13 @@ test "a bad line closes the connection" with scenarios {
     "want 1 0 5",
     "x".repeat(300),
   )
-  with_server(() => {
+  with_server(frame_size: 82, () => {
     expect send("a", "{line}\nend\n") == closed_with("bad command")
   })
 }
 
 test "a caller may be silent for ten minutes" with scenarios {
-  with_server(() => {
+  with_server(frame_size: 82, () => {
     expect send("a", "data 2\nx") == ""
     wait(9m)
     expect send("a", "y") == ""
@@ -865,7 +865,7 @@ test "the waiting files come before a bad line's error, unless a report had them
   command = data_command(marked(three_frames()))
   stray = "{each("", "x".repeat(300))}\n{"y".repeat(100_000)}"
   files = all_handed_over(3, 1083)
-  with_frame_size("1115", () => {
+  with_server(() => {
     expect send("a", concat([command, stray])) == files + closed_with("bad command")
     expect send("b", concat([command, "report\n", stray]))
       == files + three_frames_done + closed_with("bad command")
@@ -874,7 +874,7 @@ test "the waiting files come before a bad line's error, unless a report had them
 
 test "the waiting files come before the error for silence, even inside a command" with scenarios {
   rest = each("", "repo", "data 5\nxy")
-  with_frame_size("1115", () => {
+  with_server(() => {
     expect send("a", concat([data_command(marked(three_frames())), rest])) == ""
     wait(10m - 5s)
     expect send("a", "") == ""
@@ -887,7 +887,7 @@ test "neither error starts a last hunt" with scenarios {
   frames = numbered_frames(1, 100)
     + [filler(2, 0), filler(2, 1), copy filler(2, 2)[2..]]
     + numbered_frames(2, 100)
-  with_frame_size("1115", () => {
+  with_server(() => {
     for caller in ["a", "b", "c"] { expect send(caller, data_command(marked(frames))) == "" }
     expect send("a", "end\n").starts_with(all_handed_over(2, 100))
     expect send("b", "\n") == handed_over(1, 100) + closed_with("bad command")
@@ -900,7 +900,7 @@ test "neither error starts a last hunt" with scenarios {
 const large_file: Text = digits.repeat(500)
 
 fn large_playback() -> List<u8> {
-  packets = recorder.file_packets(7, large_file, 0, large_file.size, apid: 9, segment_size: 50_000)
+  packets = recorder.file_packets(7, large_file, 0, large_file.size, apid, segment_size: 50_000)
   marked(recorder.frames_of(packets, 82))
 }
 
@@ -913,7 +913,7 @@ fn send_without_reading(connection: Str, bytes: [u8]) {
 }
 
 test "a caller who waits two minutes to read a large file still gets it" with scenarios {
-  with_server(() => {
+  with_server(frame_size: 82, () => {
     expect send("a", data_command(large_playback())) == ""
     send_without_reading("a", "end\n")
     wait(2m)
@@ -924,7 +924,7 @@ test "a caller who waits two minutes to read a large file still gets it" with sc
 }
 
 test "a follower who is slow to read loses nothing, and delays nobody" with scenarios {
-  with_server(() => {
+  with_server(frame_size: 82, () => {
     send_without_reading("a", concat(["follow\n", data_command(large_playback()), "end\n"]))
     wait(10m - 5s)
     expect play("b", slipped_playback()) == slipped_report
@@ -940,7 +940,7 @@ test "a caller who is silent at any point has ten minutes, and no more" with sce
   at = parts[..stop].sum(part => part.size) + each(0, 1, parts[stop].size)
   conversation = parts.flatten()
   silence = each(10m - 5s, 10m + 5s)
-  with_server(() => {
+  with_server(frame_size: 82, () => {
     send_without_reading("a", conversation[..at])
     wait(silence)
     if silence < 10m {
@@ -954,7 +954,7 @@ test "a caller who is silent at any point has ten minutes, and no more" with sce
 test "a caller who plays on for an hour after an error, and only then reads, gets its files"
     with scenarios {
   (stray, silence, error) = each(("\n", 0s, "bad command"), ("", 11m, "idle"))
-  with_server(() => {
+  with_server(frame_size: 82, () => {
     // A scene's own writes also read what has come, so this uses a plain socket.
     :ok(socket) = Net.connect("127.0.0.1", 8090) else panic("the server is listening")
     expect Net.write(socket, concat([data_command(large_playback()), stray])) is :sent
@@ -972,7 +972,7 @@ test "a caller who plays on for an hour after an error, and only then reads, get
 
 test "a caller who is silent after a bad line has ten minutes to read its files" with scenarios {
   silence = each(10m - 5s, 10m + 5s)
-  with_server(() => {
+  with_server(frame_size: 82, () => {
     send_without_reading("a", concat([data_command(large_playback()), "\n"]))
     wait(silence)
     reply = send("a", "")
@@ -983,7 +983,7 @@ test "a caller who is silent after a bad line has ten minutes to read its files"
 
 test "a caller who is over the quota has ten minutes to read its files" with scenarios {
   count = each(1, 10)  // The network holds one of these files, and not ten.
-  with_frame_size("1115", () => {
+  with_server(quota_mib: 1, () => {
     expect send("a", concat([data_command(marked(numbered_frames(count, 20_000))), wants(1025)]))
       == ""
     send_without_reading("a", "report\n")
@@ -993,7 +993,7 @@ test "a caller who is over the quota has ten minutes to read its files" with sce
 }
 
 test "a shutdown doesn't wait for a caller who has yet to read the quota's error" with scenarios {
-  with_server(() => {
+  with_server(frame_size: 82, quota_mib: 1, () => {
     send_without_reading("a", "{wants(1025)}end\n")
     wait(1m)
     since = checkpoint()
@@ -1005,7 +1005,7 @@ test "a shutdown doesn't wait for a caller who has yet to read the quota's error
 }
 
 test "a shutdown doesn't wait for an idle caller" with scenarios {
-  with_server(() => {
+  with_server(frame_size: 82, () => {
     expect send("a", "data 1\nx") == ""
     since = checkpoint()
     send_sigterm()
