@@ -2,96 +2,24 @@
 import codec
 import crc
 import tasks
-import server/scenarios { checkpoint, send_sigterm, wait, write_bytes }
+import server/scenarios { checkpoint, send_sigterm, wait }
 import ./recorder
+import ./scenes/caller {
+  closed, closed_with, data_command, data_commands, done, play, send, send_without_reading, wants,
+}
+import ./scenes/playbacks {
+  all_handed_over, apid, digits, filler, handed_over, label, large_handed_over, large_playback,
+  large_report, left_to_last_hunt, marked, numbered_file, numbered_frames, played, slipped_playback,
+  slipped_report, three_frames, three_frames_done, with_wrong_bit,
+}
 
 fn with_options(options: Str, scenario: fn()) {
   settings: List<Text> = "--listen 127.0.0.1:8090 {options}".words().map(word => copy word)
   scenarios.run(main, settings: settings, scenario)
 }
 
-// The tests' files aren't in the default application's packets, so `--apid` has to work.
-const apid = 9
-
 fn with_server(frame_size: Int = 1115, quota_mib: Int = 1024, scenario: fn()) {
   with_options("--frame-size {frame_size} --apid {apid} --quota-mib {quota_mib}", scenario)
-}
-
-const closed = "(the connection closed)"
-
-// Sends bytes on the named connection. Returns what arrives within a second, and then `closed` if
-// the server hung up. It reads as it goes, or a follower and the server would wait for each other.
-fn send(connection: Str, bytes: [u8]) -> Text {
-  var text = "", rest = bytes
-  loop {
-    part = rest.first_items(50_000)
-    rest = rest[part.size..]
-    reply = write_bytes(connection, part, 1s)
-    text.add(reply.bytes().utf8_lossy())
-    if reply.is_closed() { return text + closed }
-    if rest.is_empty() { return text }
-  }
-}
-
-// How a conversation ends in an error.
-fn closed_with(error: Str) -> Text { "error {error}\n{closed}" }
-
-// A report's last line. With check bytes, `repairs` is the frames repaired and the bytes corrected.
-fn done(
-  frames: Int = 0,
-  damaged: Int = 0,
-  alignments: Int = 0,
-  segments: Int = 0,
-  malformed: Int = 0,
-  corrupt: Int = 0,
-  breaks: Int = 0,
-  repairs: (Int, Int)? = none,
-) -> Text {
-  var line = "done frames={frames} damaged={damaged} alignments={alignments} segments={segments}"
-  line.add(" malformed={malformed} corrupt={corrupt} breaks={breaks}")
-  if repairs is some((repaired, corrected)) {
-    line.add(" repaired={repaired} corrected={corrected}")
-  }
-
-  line + "\n"
-}
-
-expect done(1, 2, 3, 4, 5, 6, 7, (8, 9))
-  == "done frames=1 damaged=2 alignments=3 segments=4 malformed=5 corrupt=6 breaks=7"
-    + " repaired=8 corrected=9\n"
-
-const digits: Text = "0123456789".repeat(20)
-const label = "7 200 4129a340"
-
-// Plays part of `digits` as file 7. Each 50 bytes of it fill one frame.
-fn played(start: Int, end: Int) -> List<Bool> {
-  recorder.stream(recorder.frames_of(recorder.file_packets(7, digits, start, end, apid), 82))
-}
-
-// The whole file, but the stream loses three bits and inverts in its second frame.
-fn slipped_playback() -> List<u8> {
-  var bits = played(0, 200)
-  bits.remove_range(1000, 1003)
-  recorder.invert(edit bits[1000..])
-  recorder.to_bytes(bits)
-}
-
-const slipped_report: Text = "partial {label}\nreplay 7 50 100\n"
-  + done(frames: 3, damaged: 1, alignments: 2, segments: 3, breaks: 1)
-
-fn marked(frames: [List<u8>]) -> List<u8> {
-  frames.flat_map(bytes => concat([recorder.marker, bytes]))
-}
-
-fn data_command(playback: [u8]) -> List<u8> { concat(["data {playback.size}\n", playback]) }
-
-// The playback in `data` commands of this size.
-fn data_commands(playback: [u8], size: Size) -> List<u8> {
-  playback.chunks(size).map(part => data_command(part)).flatten()
-}
-
-fn play(connection: Str, playback: [u8]) -> Text {
-  send(connection, concat([data_command(playback), "end\n"]))
 }
 
 test "a slip is answered with a range, and its replay with the file" with scenarios {
@@ -133,34 +61,6 @@ test "a wanted file is asked for even if none of it came" with scenarios {
     // Wanting it again loses nothing.
     expect send("a", "want {label}\nend\n") == "partial {label}\nreplay 7 50 100\n" + done()
   })
-}
-
-// A file whose bytes depend on its id.
-fn numbered_file(id: Int, size: Size) -> Text { "{id} ".repeat(size).first_bytes(size) }
-
-// How a report gives that file.
-fn handed_over(id: Int, size: Size) -> Text {
-  contents = numbered_file(id, size)
-  "file {id} {size} {crc.crc32(0, contents).hex(8)}\n{contents}\n"
-}
-
-// Frames of 1115 bytes that hold the files from 1 to `count`.
-fn numbered_frames(count: Int, size: Size, segment_size: Size = 1000) -> List<List<u8>> {
-  var packets = List<List<u8>>()
-  for id in 1..=count {
-    packets.append(recorder.file_packets(id, numbered_file(id, size), 0, size, apid, segment_size))
-  }
-
-  recorder.frames_of(packets, 1115)
-}
-
-fn filler(channel: Int, count: Int) -> List<u8> {
-  recorder.frame(channel, count, recorder.only_filler, List.filled(1105, u8(0)))
-}
-
-fn with_wrong_bit(take bytes: List<u8>) -> List<u8> {
-  bytes[500] ^= 1
-  bytes
 }
 
 // Plays part of a file of 3,249 bytes. Each 1,083 bytes of it fill one frame.
@@ -213,7 +113,7 @@ test "two clean replays on later passes finish a file, whichever frames were hit
 }
 
 test "a frame that's cut out cleanly, or damaged, is a break" with scenarios {
-  frames = numbered_frames(3, 1083, segment_size: 1083)
+  frames = three_frames()
   files = handed_over(1, 1083) + handed_over(3, 1083)
   with_server(() => {
     expect play("a", marked([frames[0], frames[2]]))
@@ -286,9 +186,6 @@ fn with_check_bytes(scenario: fn()) {
 fn blocks_of(frames: [List<u8>]) -> List<List<u8>> {
   frames.map(bytes => recorder.block(bytes, 5, is_randomized: true))
 }
-
-// Files 1 to 3, in a frame each.
-fn three_frames() -> List<List<u8>> { numbered_frames(3, 1083, segment_size: 1083) }
 
 fn with_inverted(take bytes: List<u8>, start: Int, end: Int, step: Int = 1) -> List<u8> {
   for at in start..end by step { bytes[at] ^= 0xff }
@@ -413,14 +310,6 @@ test "going over the quota for a moment counts, wherever the reads end" with sce
   })
 }
 
-fn all_handed_over(count: Int, size: Size) -> Text {
-  List.filled_by(count, i => handed_over(i + 1, size)).join("")
-}
-
-fn wants(count: Int) -> Text {
-  List.filled_by(count, i => "want {i + 1} 5 00000001\n").join("")
-}
-
 test "the finished files come before the quota's error, however the data is divided"
     with scenarios {
   playback = marked(numbered_frames(2000, 100))
@@ -456,9 +345,7 @@ test "playback is discarded once wants have gone over the quota" with scenarios 
 }
 
 test "a last hunt that goes over the quota is answered by its own end" with scenarios {
-  // The fourth frame is damaged and short, so only the last hunt finds the fifth, with its files.
-  frames =
-    [filler(2, 0), filler(2, 1), filler(2, 2), copy filler(2, 3)[2..]] + numbered_frames(5, 100)
+  frames = left_to_last_hunt(numbered_frames(5, 100)[0])
   with_server(quota_mib: 1, () => {
     expect send("a", concat([wants(1022), data_command(marked(frames))])) == ""
     expect send("a", "report\n").ends_with(" segments=0 malformed=0 corrupt=0 breaks=0\n")
@@ -487,8 +374,6 @@ test "the other errors are the same over the quota" with scenarios {
     expect send("c", "") == closed_with("shutting down")
   })
 }
-
-const three_frames_done: Text = done(frames: 3, alignments: 1, segments: 3)
 
 test "after follow, files come unasked, and no report repeats them" with scenarios {
   frames = three_frames()
@@ -548,8 +433,7 @@ test "a followed file comes without the rest of its data command" with scenarios
 }
 
 test "after follow, a file that only the last hunt finds comes once, in its report" with scenarios {
-  frames =
-    [filler(2, 0), filler(2, 1), filler(2, 2), copy filler(2, 3)[2..]] + numbered_frames(1, 100)
+  frames = left_to_last_hunt(numbered_frames(1, 100)[0])
   with_server(() => {
     expect send("a", concat(["follow\n", data_command(marked(frames))])) == ""
     expect send("a", "end\nend\n")
@@ -884,9 +768,7 @@ test "the waiting files come before the error for silence, even inside a command
 }
 
 test "neither error starts a last hunt" with scenarios {
-  frames = numbered_frames(1, 100)
-    + [filler(2, 0), filler(2, 1), copy filler(2, 2)[2..]]
-    + numbered_frames(2, 100)
+  frames = numbered_frames(1, 100) + left_to_last_hunt(numbered_frames(2, 100)[0])
   with_server(() => {
     for caller in ["a", "b", "c"] { expect send(caller, data_command(marked(frames))) == "" }
     expect send("a", "end\n").starts_with(all_handed_over(2, 100))
@@ -894,22 +776,6 @@ test "neither error starts a last hunt" with scenarios {
     wait(11m)
     expect send("c", "") == handed_over(1, 100) + closed_with("idle")
   })
-}
-
-// This is more than the network holds, so the server has to wait for the caller to read it.
-const large_file: Text = digits.repeat(500)
-
-fn large_playback() -> List<u8> {
-  packets = recorder.file_packets(7, large_file, 0, large_file.size, apid, segment_size: 50_000)
-  marked(recorder.frames_of(packets, 82))
-}
-
-const large_handed_over: Text = "file 7 100000 {crc.crc32(0, large_file).hex(8)}\n{large_file}\n"
-
-const large_report: Text = large_handed_over + done(frames: 1390, alignments: 1, segments: 2)
-
-fn send_without_reading(connection: Str, bytes: [u8]) {
-  expect write_bytes(connection, bytes, 0s).bytes().is_empty()
 }
 
 test "a caller who waits two minutes to read a large file still gets it" with scenarios {
