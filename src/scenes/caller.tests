@@ -1,4 +1,5 @@
 // Plays a caller in the tests of the whole server.
+import net
 import server/scenarios { write_bytes }
 
 pub const closed = "(the connection closed)"
@@ -22,6 +23,23 @@ pub fn send(connection: Str, bytes: [u8]) -> Text {
 
 pub fn send_without_reading(connection: Str, bytes: [u8]) {
   expect write_bytes(connection, bytes, 0s).bytes().is_empty()
+}
+
+// A plain socket, which can write without reading and can close just its own side.
+pub fn connect() -> net.Conn {
+  :ok(socket) = Net.connect("127.0.0.1", 8090) else panic("the server is listening")
+  socket
+}
+
+// Returns the rest of what comes on a plain socket, as `send` would.
+pub fn read_to_end(socket: net.Conn) -> Text {
+  var reply = List<u8>()
+  loop {
+    outcome = Net.read(socket, edit reply, 1 << 20)
+    if outcome is not :ok(_) {
+      return reply.utf8_lossy() + if outcome is :closed { closed } else { "" }
+    }
+  }
 }
 
 pub fn data_command(playback: [u8]) -> List<u8> { concat(["data {playback.size}\n", playback]) }

@@ -3,7 +3,7 @@ import server/scenarios { wait }
 import ../main { with_server }
 import ./caller { closed_with, data_command, done, play, send, send_without_reading }
 import ./playbacks {
-  all_handed_over, handed_over, large_playback, large_report, left_to_last_hunt, marked,
+  all_handed_over, filler, handed_over, large_playback, large_report, left_to_last_hunt, marked,
   numbered_frames, slipped_playback, slipped_report, three_frames, three_frames_done,
 }
 
@@ -61,6 +61,16 @@ test "after follow, a want sends an empty file, and only a report tells of anoth
     expect send("a", "follow\nwant 9 0 0\n") == "file 9 0 00000000\n\n"
     expect send("a", "want 5 10 1\n") == ""
     expect send("a", "report\n") == "partial 5 10 00000001\nreplay 5 0 10\n" + done()
+  })
+}
+
+test "after a slip, a followed file waits until the frame that was due has come" with scenarios {
+  var frames = three_frames()
+  frames[1].remove(557)
+  playback = marked(List.filled_by(3, count => filler(63, count)) + frames)
+  with_server(() => {
+    expect send("a", concat(["follow\n", data_command(playback)])) == handed_over(1, 1083)
+    expect send("a", data_command([0])) == handed_over(3, 1083)
   })
 }
 

@@ -1,7 +1,9 @@
 // Which lines are commands, and what comes of one that isn't.
 import server/scenarios { wait }
-import ../main { with_server }
-import ./caller { closed, closed_with, data_command, done, send, send_without_reading }
+import ../main { with_options, with_server }
+import ./caller {
+  closed, closed_with, connect, data_command, done, read_to_end, send, send_without_reading,
+}
 import ./playbacks {
   all_handed_over, large_handed_over, large_playback, marked, three_frames, three_frames_done,
 }
@@ -10,6 +12,25 @@ test "a line may have 256 bytes" with scenarios {
   with_server(frame_size: 82, () => {
     expect send("a", "{"end".pad_end(256)}\n") == done()
     expect send("a", "{"end".pad_end(257)}\n") == closed_with("bad command")
+  })
+}
+
+test "a line may have extra spaces, zeros and a carriage return, but no capital command"
+    with scenarios {
+  with_options("", () => {
+    expect send("a", "  want  007 2 D8932AAC \r\nreport\r\n")
+      == "partial 7 2 d8932aac\nreplay 7 0 2\n" + done()
+    expect send("a", "End\n") == closed_with("bad command")
+  })
+}
+
+test "the last line before a close is answered only if it has its newline" with scenarios {
+  (line, reply) = each(("end\n", all_handed_over(3, 1083) + three_frames_done), ("end", ""))
+  with_server(() => {
+    socket = connect()
+    expect Net.write(socket, concat([data_command(marked(three_frames())), line])) is :sent
+    Net.shutdown(socket)
+    expect read_to_end(socket) == reply + closed
   })
 }
 

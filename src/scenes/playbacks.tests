@@ -1,10 +1,13 @@
 // The files and playbacks that the tests of the whole server share, and the replies to them.
+import codec
 import crc
 import ../recorder
 import ./caller { done }
 
 // The tests' files aren't in the default application's packets, so `--apid` has to work.
 pub const apid = 9
+
+pub fn from_hex(hex: Str) -> List<u8> { codec.from_hex(hex) else panic("it's hex") }
 
 pub fn marked(frames: [List<u8>]) -> List<u8> {
   frames.flat_map(bytes => concat([recorder.marker, bytes]))

@@ -1,11 +1,11 @@
 // Playbacks with check bytes or the randomizer.
-import codec
 import server/scenarios
 import ../main { with_options }
 import ../recorder
 import ./caller { data_command, done, play, send }
 import ./playbacks {
-  all_handed_over, apid, filler, handed_over, marked, numbered_file, three_frames, with_wrong_bit,
+  all_handed_over, apid, filler, from_hex, handed_over, marked, numbered_file, three_frames,
+  with_wrong_bit,
 }
 
 fn with_check_bytes(scenario: fn()) {
@@ -32,11 +32,11 @@ fn without_second(repairs: (Int, Int) = (0, 0)) -> Text {
 }
 
 // The owner's sample: a marker, a frame of 34 bytes and its 64 check bytes, randomized.
-const sample: List<u8> = codec.from_hex(
+const sample: List<u8> = from_hex(
   "1ACFFC1DBF490EC09A0D70BC8E4853ADA7A646CE5A907DCC32A067AD20BCF18894CD"
     + "82D855952204667A8C920BAA962BB70D0DDF537DD24B31A88D4B27B2F35733355ABE"
     + "5AA238DA64E037976A6B13959748B950B5F0AC359954F007F73B65913352296D41FD"
-) else panic("it's hex")
+)
 
 fn sample_report(repairs: (Int, Int)? = none) -> Text {
   "file 7 2 d8932aac\nhi\n" + done(frames: 1, alignments: 1, segments: 1, repairs: repairs)

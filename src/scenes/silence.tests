@@ -2,7 +2,9 @@
 // as a bad line does, so two of these tests try both.
 import server/scenarios { checkpoint, send_sigterm, wait }
 import ../main { with_server }
-import ./caller { closed, closed_with, data_command, send, send_without_reading }
+import ./caller {
+  closed, closed_with, connect, data_command, read_to_end, send, send_without_reading,
+}
 import ./playbacks {
   all_handed_over, handed_over, large_handed_over, large_playback, large_report, left_to_last_hunt,
   marked, numbered_frames, three_frames,
@@ -75,7 +77,7 @@ test "a caller who plays on for an hour after an error, and only then reads, get
   (stray, silence, error) = each(("\n", 0s, "bad command"), ("", 11m, "idle"))
   with_server(frame_size: 82, () => {
     // A scene's own writes also read what has come, so this uses a plain socket.
-    :ok(socket) = Net.connect("127.0.0.1", 8090) else panic("the server is listening")
+    socket = connect()
     expect Net.write(socket, concat([data_command(large_playback()), stray])) is :sent
     wait(silence)
     for _ in 0..12 {
@@ -83,9 +85,7 @@ test "a caller who plays on for an hour after an error, and only then reads, get
       wait(5m)
     }
 
-    var reply = List<u8>()
-    while Net.read(socket, edit reply, 1 << 20) is :ok(_) {}
-    expect reply == "{large_handed_over}error {error}\n".bytes
+    expect read_to_end(socket) == large_handed_over + closed_with(error)
   })
 }
 
