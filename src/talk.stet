@@ -2,9 +2,10 @@
 import net
 import tasks
 import server/listener
+import ./command { parse_command }
 import ./files { File }
 import ./receiver { Receiver, Report, Settings }
-import ./segment { Label }
+import ./reply { Refusal }
 
 const max_line_size = 256
 const max_read_size = 16 << 10
@@ -26,36 +27,8 @@ pub fn options(quota: Int) -> listener.Options {
   }
 }
 
-// The errors with which we end a conversation.
-table Refusal | line: Str {
-  bad_command | "error bad command\n"
-  idle        | "error idle\n"
-  over_quota  | "error over quota\n"
-}
-
 // Every file that has been written to a connection, in order.
 type Sent = ProofOnly<List<File>>
-
-type Command = data(Size) | want(Label) | follow | report | end
-
-fn parse_command(line: [u8]) -> Command? {
-  match (try line.utf8()).words().list() {
-    ["data", size] => :data(try Size.of(try size.parse_digits(10)))
-    ["want", id, size, checksum] => :want(try parse_label(id, size, checksum))
-    ["follow"] => :follow
-    ["report"] => :report
-    ["end"] => :end
-    else => none
-  }
-}
-
-fn parse_label(id: Str, size: Str, checksum: Str) -> Label? {
-  segment.checked_label(
-    try u32.of(try id.parse_digits(10)),
-    try u32.of(try size.parse_digits(10)),
-    try u32.of(try checksum.parse_digits(16)),
-  )
-}
 
 pub fn handle_connection(edit connection: listener.Connection, settings: Settings) {
   serve_until_refused(edit connection, settings)
@@ -227,7 +200,7 @@ fn send_report(edit connection: listener.Connection, edit sent: Sent, report: Re
 
   for file in report.files { send_file(edit connection, edit sent, file) }
   if report.is_over_quota { fail Refusal.over_quota }
-  connection.send(summary(report))
+  connection.send(reply.summary(report))
 }
 
 // Sends files outside a report. They're flushed, since the listener holds output back for as long
@@ -250,7 +223,7 @@ fn send_file(edit connection: listener.Connection, edit sent: Sent, file: File) 
       and any listener.Connection.send(_, bytes) returned _ { bytes == file.contents }
   }
 
-  connection.send(file_line(file))
+  connection.send(reply.file_line(file))
   connection.send(file.contents)
   connection.send("\n")
   sent = proof_only(sent + [file])
@@ -264,42 +237,17 @@ fn send_last_file(socket: net.ConnId, edit sent: Sent, file: File) {
       and any send_while_discarding(_, bytes) returned _ { bytes == file.contents }
   }
 
-  send_while_discarding(socket, file_line(file))
+  send_while_discarding(socket, reply.file_line(file))
   send_while_discarding(socket, file.contents)
   send_while_discarding(socket, "\n")
   sent = proof_only(sent + [file])
 }
 
-fn file_line(file: File) -> Text { "file {label_text(file.label)}\n" }
-
-// The lines of a report that come after its files.
-fn summary(report: Report) -> Text {
-  var text = ""
-  for replay in report.replays {
-    text.add("partial {label_text(replay.label)}\n")
-    for range in replay.ranges {
-      text.add("replay {replay.label.id} {range.start} {range.end}\n")
-    }
-  }
-
-  (found, used) = (report.sync_counts, report.counts)
-  text.add("done frames={found.frames} damaged={found.damaged} alignments={found.alignments} ")
-  text.add("segments={used.segments} malformed={used.malformed} corrupt={used.corrupt} ")
-  text.add("breaks={report.breaks}")
-  if report.has_check_bytes {
-    text.add(" repaired={used.repaired} corrected={used.corrected}")
-  }
-
-  text + "\n"
-}
-
-fn label_text(label: Label) -> Text { "{label.id} {label.size} {label.checksum.hex(8)}" }
-
 // The listener calls this whenever a connection ends, unless handle_connection returned normally.
 pub fn send_goodbye(socket: net.Conn, reason: listener.EndReason) {
   match reason {
-    :full => _ = Net.write(socket, "error server full\n")
-    :draining => _ = Net.write(socket, "error shutting down\n")
+    :full => _ = Net.write(socket, Refusal.server_full.line)
+    :draining => _ = Net.write(socket, Refusal.shutting_down.line)
     :idle | :too_long => {}  // These are refusals, which handle_connection has answered.
     :stopped(_) | :closed | :aborted => {}
   }

@@ -1,0 +1,39 @@
+// Words the lines that the server sends.
+import ./files { File }
+import ./receiver { Report }
+import ./segment { Label }
+
+// The errors with which we end a conversation.
+pub table Refusal | line: Str {
+  bad_command     | "error bad command\n"
+  idle            | "error idle\n"
+  over_quota      | "error over quota\n"
+  server_full     | "error server full\n"
+  shutting_down   | "error shutting down\n"
+}
+
+// The line that comes before a file's bytes.
+pub fn file_line(file: File) -> Text { "file {label_text(file.label)}\n" }
+
+// The lines of a report that come after its files.
+pub fn summary(report: Report) -> Text {
+  var text = ""
+  for replay in report.replays {
+    text.add("partial {label_text(replay.label)}\n")
+    for range in replay.ranges {
+      text.add("replay {replay.label.id} {range.start} {range.end}\n")
+    }
+  }
+
+  (found, used) = (report.sync_counts, report.counts)
+  text.add("done frames={found.frames} damaged={found.damaged} alignments={found.alignments} ")
+  text.add("segments={used.segments} malformed={used.malformed} corrupt={used.corrupt} ")
+  text.add("breaks={report.breaks}")
+  if report.has_check_bytes {
+    text.add(" repaired={used.repaired} corrected={used.corrected}")
+  }
+
+  text + "\n"
+}
+
+fn label_text(label: Label) -> Text { "{label.id} {label.size} {label.checksum.hex(8)}" }
