@@ -10,6 +10,7 @@ import tasks
 import server/listener
 import ./block { Depth, Layout }
 import ./frame { FrameSize }
+import ./output
 import ./packets { Apid }
 import ./receiver { Settings }
 import ./talk
@@ -44,7 +45,7 @@ fn main() {
     talk.options(quota),
     port => Console.line("listening on {address.line_with_port(port)}"),
     connection => talk.handle_connection(edit connection, Settings { layout, apid, quota }),
-    talk.send_goodbye,
+    output.send_goodbye,
   )
   if not has_listened { tasks.quit(1) }
 }
