@@ -18,10 +18,15 @@ pub fn options(quota: Int) -> listener.Options {
     shutdown_timeout: 4s,
     files_per_connection: 0,
     memory_per_connection: 1 << 20,
-    // This is only a backstop. It leaves room to join a file's pieces, and to build a report.
-    limits: tasks.Limits { memory: 3 * quota + (16 << 20) },
+    limits: tasks.Limits { memory: memory_limit(quota) },
   }
 }
+
+// The most that one connection may allocate. This is only a backstop. Three quotas leave room to
+// join a file's pieces and to build a report, and the 16 MiB is for what the quota doesn't count,
+// such as unfinished packets. README.md says to allow 32 MiB, since that's the process's memory. It
+// also has to hold the runtime, and what a connection takes before this loose limit stops it.
+fn memory_limit(quota: Int) -> Int { 3 * quota + (16 << 20) }
 
 pub fn handle_connection(edit connection: listener.Connection, settings: Settings) {
   serve_until_refused(edit connection, settings)  // This frees the caller's memory before we wait.
@@ -71,7 +76,7 @@ fn run_commands(edit connection: listener.Connection, edit sent: Sent, edit sess
       :end => send_report(edit connection, edit sent, session.end_playback())
     }
 
-    check_follower(session)
+    refuse_follower_over_quota(session)
   }
 }
 
@@ -85,7 +90,7 @@ fn fail_read(reason: listener.EndReason) -> never {
 }
 
 // A follower reads while it sends, so it can be told of the quota at once.
-fn check_follower(session: Receiver) {
+fn refuse_follower_over_quota(session: Receiver) {
   if session.is_following and session.is_over_quota() { fail Refusal.over_quota }
 }
 
@@ -131,7 +136,7 @@ fn receive_playback(
     bytes = connection.read_some(min(left, max_read_size)) catch reason { fail_read(reason) }
     proof receiver.division_is_ignored(old session, earlier, bytes)
     send_files(edit connection, edit sent, session.feed(bytes))
-    check_follower(session)
+    refuse_follower_over_quota(session)
     left -= bytes.size
   }
 }
