@@ -265,7 +265,7 @@ pub fn Receiver.is_over_quota(self) -> Bool { @assembler.peak_held > @settings.q
 
 // Hands over the newly finished files, and says what's missing so far.
 pub fn Receiver.report(edit self) -> Report {
-  claim result.files == old @assembler.uncollected and @assembler.uncollected.is_empty()
+  claim result.files == (old self).waiting() and @waiting().is_empty()
   claim has_kept_files(old self, result.files, self) and @is_following == old @is_following
   claim (old @assembler).is_asked_for(result.replays) and @assembler.is_asked_for(result.replays)
   claim result.breaks == breaks_in(@continuity.frames) and identical(@continuity, old @continuity)
@@ -284,12 +284,11 @@ pub fn Receiver.report(edit self) -> Report {
 
 // Ends the playback with a report. Later bytes are a new playback, which may finish the same files.
 pub fn Receiver.end_playback(edit self) -> Report {
-  claim @assembler.is_asked_for(result.replays) and @assembler.uncollected.is_empty()
-  claim result.files.starts_with(old @assembler.uncollected)
+  claim @assembler.is_asked_for(result.replays) and @waiting().is_empty()
   claim has_kept_files(old self, result.files, self) and @is_following == old @is_following
   claim result.is_over_quota == (@assembler.peak_held > old @settings.quota)
   claim if (old self).is_over_quota() {
-    result.is_over_quota and result.files == old @assembler.uncollected
+    result.is_over_quota and result.files == (old self).waiting()
   }
 
   claim Assembler.collect.calls.size == 1
