@@ -32,11 +32,8 @@ pub data Report {
   is_over_quota: Bool,    // if so, the rest of the playback was ignored, and only `files` is of use
 }
 
-// Only the settings, the assembler and `is_following` last from one playback to the next.
-pub type Receiver {
-  settings: Settings,
-  assembler: Assembler,
-  pub readonly is_following: Bool = false,  // if so, files don't wait for a report
+// All that starts afresh with each playback.
+type Playback {
   synchronizer: Synchronizer,
   continuity: Continuity = Continuity(),
   extractor: Extractor = Extractor(),
@@ -44,10 +41,19 @@ pub type Receiver {
 }
   claim @synchronizer.is_caught_up()
 
+fn Playback.new(layout: Layout) -> Playback { Playback { synchronizer: Synchronizer(layout) } }
+
+pub type Receiver {
+  settings: Settings,
+  assembler: Assembler,
+  pub readonly is_following: Bool = false,  // if so, files don't wait for a report
+  playback: Playback,
+}
+
 pub fn Receiver.new(settings: Settings) -> Receiver {
   claim result.handed_over().is_empty() and not result.is_following
 
-  Receiver { settings, assembler: Assembler(), synchronizer: Synchronizer(settings.layout) }
+  Receiver { settings, assembler: Assembler(), playback: Playback(settings.layout) }
 }
 
 // Takes the playback's next bytes. They go in one at a time, so that no layer can tell where one
@@ -129,7 +135,7 @@ proof fn excess_is_ignored(receiver: Receiver, bytes: [u8]) {
 
 // Returns the files that this byte finishes, if the caller follows.
 fn Receiver.push(edit self, byte: u8) -> List<File> {
-  claim @synchronizer.stream() == (old @synchronizer).stream() + [byte]
+  claim @playback.synchronizer.stream() == (old @playback.synchronizer).stream() + [byte]
   claim has_kept_files(old self, result, self) and is_follow_honored(old self, result, self)
   claim last Synchronizer.push returned frames and Extractor.extract.calls.size == frames.size
   claim before Extractor.extract(_, frame, follows_gap) {
@@ -137,19 +143,29 @@ fn Receiver.push(edit self, byte: u8) -> List<File> {
   }
 
   claim last Synchronizer.push returned frames
-    and @continuity.frames == old @continuity.frames + frames_in(frames)
+    and @playback.continuity.frames == old @playback.continuity.frames + frames_in(frames)
 
-  frames = @synchronizer.push(byte)
+  frames = @playback.synchronizer.push(byte)
   if frames.is_empty() { return [] }  // Most bytes find none, so this is all that they cost.
-  for done, found in frames {
-    invariant Extractor.extract.calls.size == done
-    invariant @continuity.frames == old @continuity.frames + frames_in(frames[..done])
-
-    @accept_frame(found)
-  }
+  @accept_frames(frames)
 
   // This can't wait for the end of a read, or the division would decide what fits in the quota.
   @collect_if_following()
+}
+
+fn Receiver.accept_frames(edit self, frames: [Found]) {
+  claim Extractor.extract.calls.size == frames.size
+  claim before Extractor.extract(_, frame, follows_gap) { is_next_of(frames, frame, follows_gap) }
+  claim @playback.continuity.frames == old @playback.continuity.frames + frames_in(frames)
+  claim if (old self).is_over_quota() { @is_over_quota() and identical(@assembler, old @assembler) }
+
+  for done, found in frames {
+    invariant Extractor.extract.calls.size == done
+    invariant @playback.continuity.frames
+      == old @playback.continuity.frames + frames_in(frames[..done])
+
+    @accept_frame(found)
+  }
 }
 
 spec fn frames_in(frames: [Found]) -> [Frame] { frames.map(found => found.frame) }
@@ -170,9 +186,9 @@ spec fn segment_in(packet: [u8], apid: Apid) -> Segment? {
 }
 
 fn Receiver.accept_frame(edit self, found: Found) {
-  claim @continuity.frames == old @continuity.frames + [found.frame]
-  claim @counts.repaired == old @counts.repaired + Int(found.corrected != 0)
-  claim @counts.corrected == old @counts.corrected + found.corrected
+  claim @playback.continuity.frames == old @playback.continuity.frames + [found.frame]
+  claim @playback.counts.repaired == old @playback.counts.repaired + Int(found.corrected != 0)
+  claim @playback.counts.corrected == old @playback.counts.corrected + found.corrected
   claim has_kept_files(old self, [], self)
 
   // The segment that goes over the quota is the last that has any effect.
@@ -193,10 +209,10 @@ fn Receiver.accept_frame(edit self, found: Found) {
       and any packet in ended { segment_in(packet, apid) == part }
   }
 
-  @counts.repaired += Int(found.corrected > 0)
-  @counts.corrected += found.corrected
-  @continuity.add(found.frame)
-  ended = @extractor.extract(found.frame, found.follows_gap)
+  @playback.counts.repaired += Int(found.corrected > 0)
+  @playback.counts.corrected += found.corrected
+  @playback.continuity.add(found.frame)
+  ended = @playback.extractor.extract(found.frame, found.follows_gap)
   for done, packet in ended {
     invariant every earlier in ended[..done] {
       segment_in(earlier, apid) is not some(carried)
@@ -206,12 +222,12 @@ fn Receiver.accept_frame(edit self, found: Found) {
     if @is_over_quota() { return }
     payload = packets.payload_for(packet, @settings.apid) else continue
     part = segment.parse(payload) else {
-      @counts.malformed += 1
+      @playback.counts.malformed += 1
       continue
     }
 
-    @counts.segments += 1
-    if @assembler.add(part) is :corrupt { @counts.corrupt += 1 }
+    @playback.counts.segments += 1
+    if @assembler.add(part) is :corrupt { @playback.counts.corrupt += 1 }
   }
 }
 
@@ -268,15 +284,16 @@ pub fn Receiver.report(edit self) -> Report {
   claim result.files == (old self).waiting() and @waiting().is_empty()
   claim has_kept_files(old self, result.files, self) and @is_following == old @is_following
   claim (old @assembler).is_asked_for(result.replays) and @assembler.is_asked_for(result.replays)
-  claim result.breaks == breaks_in(@continuity.frames) and identical(@continuity, old @continuity)
+  claim result.breaks == breaks_in(@playback.continuity.frames)
+    and identical(@playback.continuity, old @playback.continuity)
   claim result.is_over_quota == (old @assembler.peak_held > old @settings.quota)
 
   Report {
     files: @assembler.collect(),
     replays: @assembler.replays(),
-    sync_counts: @synchronizer.counts,
-    counts: @counts,
-    breaks: @continuity.breaks,
+    sync_counts: @playback.synchronizer.counts,
+    counts: @playback.counts,
+    breaks: @playback.continuity.breaks,
     has_check_bytes: @settings.layout.depth is not none,
     is_over_quota: @is_over_quota(),
   }
@@ -301,26 +318,18 @@ pub fn Receiver.end_playback(edit self) -> Report {
   }
 
   claim last Synchronizer.finish returned frames
-    and result.breaks == breaks_in(old @continuity.frames + frames_in(frames))
-    and @continuity.frames.is_empty()
+    and result.breaks == breaks_in(old @playback.continuity.frames + frames_in(frames))
+    and @playback.continuity.frames.is_empty()
 
   // A playback that looks clean wasn't cut short.
   claim if result.sync_counts.frames > 0 and result.sync_counts.damaged == 0 {
-    last Synchronizer.finish returned frames and (old @synchronizer).ends_with_good_frame(frames)
+    last Synchronizer.finish returned frames
+      and (old @playback.synchronizer).ends_with_good_frame(frames)
   }
 
-  frames = @synchronizer.finish()
-  for done, found in frames {
-    invariant Extractor.extract.calls.size == done
-    invariant @continuity.frames == old @continuity.frames + frames_in(frames[..done])
-
-    @accept_frame(found)
-  }
-
+  frames = @playback.synchronizer.finish()
+  @accept_frames(frames)
   report = @report()
-  @synchronizer = Synchronizer(@settings.layout)
-  @continuity = Continuity()
-  @extractor = Extractor()
-  @counts = Counts {}
+  @playback = Playback(@settings.layout)
   report
 }
