@@ -14,10 +14,19 @@ pub data Settings {
   quota: Int,  // how many bytes of memory one caller's files may take
 }
 
+// The numbers on a report's `done` line, which are all about one playback.
 pub data Counts {
+  frames: Int = 0,
+  damaged: Int = 0,
+  alignments: Int = 0,
   segments: Int = 0,
-  malformed: Int = 0,  // packets that should have held a segment, and didn't
-  corrupt: Int = 0,    // files that failed their checksum
+  malformed: Int = 0,
+  corrupt: Int = 0,
+  breaks: Int = 0,
+  repairs: Repairs? = none,  // none if there are no check bytes
+}
+
+pub data Repairs {
   repaired: Int = 0,   // good frames whose blocks needed repair
   corrected: Int = 0,  // the bytes that were changed in those blocks
 }
@@ -25,11 +34,8 @@ pub data Counts {
 pub data Report {
   files: List<File>,
   replays: List<Replay>,
-  sync_counts: sync.Counts,
   counts: Counts,
-  breaks: Int,
-  has_check_bytes: Bool,  // if not, there are no repairs to tell of
-  is_over_quota: Bool,    // if so, the rest of the playback was ignored, and only `files` is of use
+  is_over_quota: Bool,  // if so, the rest of the playback was ignored, and only `files` is of use
 }
 
 // All that starts afresh with each playback.
@@ -37,7 +43,10 @@ type Playback {
   synchronizer: Synchronizer,
   continuity: Continuity = Continuity(),
   extractor: Extractor = Extractor(),
-  counts: Counts = Counts {},
+  segments: Int = 0,
+  malformed: Int = 0,  // packets that should have held a segment, and didn't
+  corrupt: Int = 0,    // files that failed their checksum
+  repairs: Repairs = Repairs {},
 }
   claim @synchronizer.is_caught_up()
 
@@ -187,8 +196,8 @@ spec fn segment_in(packet: [u8], apid: Apid) -> Segment? {
 
 fn Receiver.accept_frame(edit self, found: Found) {
   claim @playback.continuity.frames == old @playback.continuity.frames + [found.frame]
-  claim @playback.counts.repaired == old @playback.counts.repaired + Int(found.corrected != 0)
-  claim @playback.counts.corrected == old @playback.counts.corrected + found.corrected
+  claim @playback.repairs.repaired == old @playback.repairs.repaired + Int(found.corrected != 0)
+  claim @playback.repairs.corrected == old @playback.repairs.corrected + found.corrected
   claim has_kept_files(old self, [], self)
 
   // The segment that goes over the quota is the last that has any effect.
@@ -209,8 +218,8 @@ fn Receiver.accept_frame(edit self, found: Found) {
       and any packet in ended { segment_in(packet, apid) == part }
   }
 
-  @playback.counts.repaired += Int(found.corrected > 0)
-  @playback.counts.corrected += found.corrected
+  @playback.repairs.repaired += Int(found.corrected > 0)
+  @playback.repairs.corrected += found.corrected
   @playback.continuity.add(found.frame)
   ended = @playback.extractor.extract(found.frame, found.follows_gap)
   for done, packet in ended {
@@ -222,12 +231,12 @@ fn Receiver.accept_frame(edit self, found: Found) {
     if @is_over_quota() { return }
     payload = packets.payload_for(packet, @settings.apid) else continue
     part = segment.parse(payload) else {
-      @playback.counts.malformed += 1
+      @playback.malformed += 1
       continue
     }
 
-    @playback.counts.segments += 1
-    if @assembler.add(part) is :corrupt { @playback.counts.corrupt += 1 }
+    @playback.segments += 1
+    if @assembler.add(part) is :corrupt { @playback.corrupt += 1 }
   }
 }
 
@@ -284,18 +293,30 @@ pub fn Receiver.report(edit self) -> Report {
   claim result.files == (old self).waiting() and @waiting().is_empty()
   claim has_kept_files(old self, result.files, self) and @is_following == old @is_following
   claim (old @assembler).is_asked_for(result.replays) and @assembler.is_asked_for(result.replays)
-  claim result.breaks == breaks_in(@playback.continuity.frames)
+  claim result.counts.breaks == breaks_in(@playback.continuity.frames)
     and identical(@playback.continuity, old @playback.continuity)
   claim result.is_over_quota == (old @assembler.peak_held > old @settings.quota)
 
   Report {
     files: @assembler.collect(),
     replays: @assembler.replays(),
-    sync_counts: @playback.synchronizer.counts,
-    counts: @playback.counts,
-    breaks: @playback.continuity.breaks,
-    has_check_bytes: @settings.layout.depth is not none,
+    counts: @counts(),
     is_over_quota: @is_over_quota(),
+  }
+}
+
+fn Receiver.counts(self) -> Counts {
+  Playback { synchronizer, continuity, segments, malformed, corrupt, repairs, .. } = @playback
+  sync.Tally { frames, damaged, alignments } = synchronizer.tally
+  Counts {
+    frames,
+    damaged,
+    alignments,
+    segments,
+    malformed,
+    corrupt,
+    breaks: continuity.breaks,
+    repairs: if @settings.layout.depth is none { none } else { repairs },
   }
 }
 
@@ -318,11 +339,11 @@ pub fn Receiver.end_playback(edit self) -> Report {
   }
 
   claim last Synchronizer.finish returned frames
-    and result.breaks == breaks_in(old @playback.continuity.frames + frames_in(frames))
+    and result.counts.breaks == breaks_in(old @playback.continuity.frames + frames_in(frames))
     and @playback.continuity.frames.is_empty()
 
   // A playback that looks clean wasn't cut short.
-  claim if result.sync_counts.frames > 0 and result.sync_counts.damaged == 0 {
+  claim if result.counts.frames > 0 and result.counts.damaged == 0 {
     last Synchronizer.finish returned frames
       and (old @playback.synchronizer).ends_with_good_frame(frames)
   }

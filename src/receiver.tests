@@ -112,12 +112,12 @@ test "exactly the damaged packets are asked for, and their replay finishes the f
     }
   }
 
-  expect first.sync_counts.frames == is_damaged.count(is_hit => not is_hit)
+  expect first.counts.frames == is_damaged.count(is_hit => not is_hit)
   expect asked == lost_bytes(sent, is_damaged)
 
   // Each run of good frames but the first starts with a break.
   runs = is_damaged.chunks_by(is_hit => is_hit).count(run => not run[0])
-  expect first.breaks == runs - 1
+  expect first.counts.breaks == runs - 1
 
   _ = receiver.feed(clean_playback(resent, layout))
   second = receiver.end_playback()
@@ -144,7 +144,7 @@ test "a packet isn't joined across the end of a playback" {
   for one_frame in playback.chunks(68) {
     _ = receiver.feed(one_frame)
     report = receiver.end_playback()
-    expect report.sync_counts.frames == 1 and report.counts == Counts {}
+    expect report.counts == Counts { frames: 1, alignments: 1 }
   }
 }
 
@@ -156,7 +156,7 @@ test "a last frame that a slip brought in early still finishes its file" {
   expect receiver.report().files.is_empty()
   report = receiver.end_playback()
   expect report.files.map(file => file.contents) == ["last".bytes]
-  expect report.breaks == 1
+  expect report.counts.breaks == 1
 }
 
 test "files on two channels come through the smallest and the largest frames" {
@@ -183,7 +183,7 @@ test "other applications' packets are skipped, and bad segments and files are co
   _ = receiver.feed(clean_playback(sent))
   report = receiver.end_playback()
   expect report.files.is_empty()
-  expect report.counts == Counts { segments: 1, malformed: 1, corrupt: 1 }
+  expect report.counts == Counts { frames: 2, alignments: 1, segments: 1, malformed: 1, corrupt: 1 }
 }
 
 type Nonsense { pointer: u8, is_continued: Bool, payloads: List<List<u8>>, noise: List<Bool> }
@@ -210,16 +210,16 @@ test "nonsense in and between frames doesn't stop a later file from arriving" (
 test "fragments aren't joined across a gap in the stream, even if the counts follow on" {
   first = frames_of(file_packets(1, "a".repeat(50), 0, 50), 64)
   second = frames_of(file_packets(2, "b".repeat(50), 0, 50), 64)
-  var damaged = recorder.stream([first[1]])
-  invert(edit damaged[100..101])
-  gap = each([true], List.filled(3000, false), damaged, damaged[..100])
+  var spoiled = recorder.stream([first[1]])
+  invert(edit spoiled[100..101])
+  gap = each([true], List.filled(3000, false), spoiled, spoiled[..100])
 
   var receiver = Receiver(settings)
   _ = receiver.feed(to_bytes(recorder.stream([first[0]]) + gap + recorder.stream([second[1]])))
   report = receiver.end_playback()
-  expect report.sync_counts.frames == 2
-  expect report.counts == Counts {} and report.replays.is_empty()
-  expect report.breaks == 0
+  Counts { damaged, alignments, .. } = report.counts  // These depend on the kind of gap.
+  expect report.counts == Counts { frames: 2, damaged, alignments }
+  expect report.replays.is_empty()
 }
 
 // Files 1 to `count`, of four bytes each. A frame holds two of them.

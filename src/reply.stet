@@ -1,6 +1,6 @@
 // Words the lines that the server sends.
 import ./files { File }
-import ./receiver { Report }
+import ./receiver { Counts, Report }
 import ./segment { Label }
 
 // The errors with which we end a conversation.
@@ -25,12 +25,15 @@ pub fn summary(report: Report) -> Text {
     }
   }
 
-  (found, used) = (report.sync_counts, report.counts)
-  text.add("done frames={found.frames} damaged={found.damaged} alignments={found.alignments} ")
-  text.add("segments={used.segments} malformed={used.malformed} corrupt={used.corrupt} ")
-  text.add("breaks={report.breaks}")
-  if report.has_check_bytes {
-    text.add(" repaired={used.repaired} corrected={used.corrected}")
+  text + done_line(report.counts)
+}
+
+fn done_line(counts: Counts) -> Text {
+  var text = "done frames={counts.frames} damaged={counts.damaged} alignments={counts.alignments}"
+  text.add(" segments={counts.segments} malformed={counts.malformed} corrupt={counts.corrupt}")
+  text.add(" breaks={counts.breaks}")
+  if counts.repairs is some(repairs) {
+    text.add(" repaired={repairs.repaired} corrected={repairs.corrected}")
   }
 
   text + "\n"

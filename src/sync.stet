@@ -39,7 +39,8 @@ pub data Found {
   follows_gap: Bool,  // false only if it starts at the bit after the last frame that was found
 }
 
-pub data Counts {
+// What the synchronizer has seen so far.
+pub data Tally {
   frames: Int = 0,
   damaged: Int = 0,  // frames that were due, and failed their check or were cut short
   alignments: Int = 0,
@@ -54,7 +55,7 @@ pub type Synchronizer {
   // A slip is only noticed afterward, and this lets the hunt go back for the frames in between.
   hunt_from: Int = 0,
   last_frame_end: Int? = none,
-  pub readonly counts: Counts = Counts {},
+  pub readonly tally: Tally = Tally {},
 }
   claim @period == 32 + 8 * @layout.block_size()
   // The bits that a hunt may go back for are never dropped.
@@ -63,10 +64,10 @@ pub type Synchronizer {
   claim if @state is :locked(alignment) | :coasting(alignment) {
     @last_frame_end is some(end) and @is_in_step(end, alignment.due, 4 - alignment.confidence)
   }
-  claim @counts.damaged >= 0 and @counts.frames >= 0
-  claim (@counts.frames > 0) == (@last_frame_end is not none)
+  claim @tally.damaged >= 0 and @tally.frames >= 0
+  claim (@tally.frames > 0) == (@last_frame_end is not none)
   // Until a frame is counted as damaged, the one that's due is just after the last good one.
-  claim if @counts.damaged == 0 and @last_frame_end is some(end) {
+  claim if @tally.damaged == 0 and @last_frame_end is some(end) {
     @state is :locked(alignment) | :coasting(alignment) and alignment.due == end
   }
   // A hunt never goes back as far as the last good frame.
@@ -105,7 +106,7 @@ pub fn Synchronizer.finish(edit self) -> List<Found> {
     }
   }
 
-  claim if @counts.frames > 0 and @counts.damaged == 0 { (old self).ends_with_good_frame(result) }
+  claim if @tally.frames > 0 and @tally.damaged == 0 { (old self).ends_with_good_frame(result) }
   claim are_gaps_marked(old self, result, self)
   claim is_none_overlooked(old self, result, self)
   claim every found in result { @is_in_stream(found) }
@@ -113,7 +114,7 @@ pub fn Synchronizer.finish(edit self) -> List<Found> {
   // The frame that's due will never be whole. A last hunt moves the alignment, so this comes first.
   if @state is :locked(alignment) | :coasting(alignment)
       and @window.end() - alignment.due >= marker_bits {
-    @counts.damaged += 1
+    @tally.damaged += 1
   }
 
   if @state is :locked(alignment) and @lacks_marker_at(alignment.due) {
@@ -138,7 +139,7 @@ fn Synchronizer.catch_up(edit self) -> List<Found> {
 
   claim if (old self).is_only_hunting() { has_hunted(result, self) }
   claim has_advanced(old self, self)
-  claim if (old self).is_caught_up() { result.is_empty() and @counts == old @counts }
+  claim if (old self).is_caught_up() { result.is_empty() and @tally == old @tally }
 
   claim are_gaps_marked(old self, result, self)
   claim is_none_overlooked(old self, result, self)
@@ -230,7 +231,7 @@ fn Synchronizer.hunt(edit self) -> Found? {
   }
 
   good_frame = try @frame_at(position, polarity)
-  @counts.alignments += 1
+  @tally.alignments += 1
   @lock_on(good_frame, position, polarity, 1)
 }
 
@@ -244,7 +245,7 @@ fn Synchronizer.check_due(edit self, alignment: Alignment) -> Found? {
     return @lock_on(good_frame, due, polarity, min(confidence + 1, max_confidence))
   }
 
-  @counts.damaged += 1
+  @tally.damaged += 1
   if confidence == 1 {
     @state = :hunting
   } else {
@@ -269,7 +270,7 @@ fn Synchronizer.lock_on(
   @state = :locked(Alignment { due: end, polarity, confidence })
   @hunt_from = position + 1
   @last_frame_end = end
-  @counts.frames += 1
+  @tally.frames += 1
   Found { frame: good_frame.frame, corrected: good_frame.corrected, position, follows_gap }
 }
 

@@ -13,11 +13,11 @@ fn Synchronizer.push_all(edit self, bits: [Bool]) -> List<Found> {
   frames
 }
 
-fn find(bits: [Bool], layout: Layout = Layout { frame_size }) -> (List<Found>, Counts) {
+fn find(bits: [Bool], layout: Layout = Layout { frame_size }) -> (List<Found>, Tally) {
   var synchronizer = Synchronizer(layout)
   var frames = synchronizer.push_all(bits)
   frames.append(synchronizer.finish())
-  (frames, synchronizer.counts)
+  (frames, synchronizer.tally)
 }
 
 fn numbers_found(bits: [Bool], layout: Layout = Layout { frame_size }) -> List<Int> {
@@ -28,10 +28,10 @@ test "finds every frame, from any bit and in either polarity" {
   lead = each(0..17)
   var bits = List.filled(lead, true) + numbered_stream(3)
   if each(false, true) { invert(edit bits) }
-  (frames, counts) = find(bits)
+  (frames, tally) = find(bits)
   expect frames.map(found => found.position) == [lead, lead + period, lead + 2 * period]
   expect frames.map(found => found.follows_gap) == [true, false, false]
-  expect counts == Counts { frames: 3, alignments: 1 }
+  expect tally == Tally { frames: 3, alignments: 1 }
 }
 
 test "a slip costs only the frame that it's in, even next to the stream's end" {
@@ -46,10 +46,10 @@ test "a slip costs only the frame that it's in, even next to the stream's end" {
 test "an inversion costs only the frame that it's in, and keeps the alignment" {
   var bits = numbered_stream(5)
   invert(edit bits[2 * period + 100..])
-  (frames, counts) = find(bits)
+  (frames, tally) = find(bits)
   expect numbers_found(bits) == [0, 1, 3, 4]
   expect frames.map(found => found.follows_gap) == [true, false, true, false]
-  expect counts == Counts { frames: 4, damaged: 1, alignments: 1 }
+  expect tally == Tally { frames: 4, damaged: 1, alignments: 1 }
 }
 
 test "a hunt needs an exact marker, but a good frame that's due needs none" {
@@ -79,8 +79,8 @@ test "an alignment outlasts fewer bad frames than it has had good ones, and at m
 
 test "markers in the data neither start an alignment nor hold a wrong one" {
   bits = numbered_stream(12, recorder.marker.repeat(8)[..30])
-  expect find(bits).1 == Counts { frames: 12, alignments: 1 }
-  expect find(bits[8..]).1 == Counts { frames: 11, alignments: 1 }
+  expect find(bits).1 == Tally { frames: 12, alignments: 1 }
+  expect find(bits[8..]).1 == Tally { frames: 11, alignments: 1 }
 
   // After this slip, the data has a marker wherever the old alignment expects one.
   at = 4 * period + 100
@@ -119,9 +119,9 @@ test "a playback that ends before the marker that's due doesn't start a hunt" {
   tail = each(to_bits(recorder.marker)[..each(0..32)], List.filled(7, each(false, true)))
   bits = List.filled((-tail.size).floor_mod(8), true) + bits + tail
   if each(false, true) { invert(edit bits) }
-  (frames, counts) = find(bits)
+  (frames, tally) = find(bits)
   expect frames.map(found => found.frame.count) == [0, 1, 2]
-  expect counts == Counts { frames: 3, damaged: 1, alignments: 1 }
+  expect tally == Tally { frames: 3, damaged: 1, alignments: 1 }
 }
 
 test "the frame that's due is damaged if 32 bits of it came, whatever they are, unless hunting" {
@@ -133,7 +133,7 @@ test "the frame that's due is damaged if 32 bits of it came, whatever they are, 
   tail = each(0, 1, 31, 32, 33, period - 1)
   lead = List.filled((-tail).floor_mod(8), true)
   expect find(lead + bits[..(2 + bad) * period + tail]).1
-    == Counts { frames: 2, damaged: bad + Int(bad < 2 and tail >= 32), alignments: 1 }
+    == Tally { frames: 2, damaged: bad + Int(bad < 2 and tail >= 32), alignments: 1 }
 }
 
 test "the frame that's due after a last hunt isn't counted too" {
@@ -141,7 +141,7 @@ test "the frame that's due after a last hunt isn't counted too" {
 
   // One is the short frame, and the other was due after it. The marker at the end adds none.
   expect find(bits[..3 * period - 64] + bits[3 * period..4 * period + 32]).1
-    == Counts { frames: 3, damaged: 2, alignments: 2 }
+    == Tally { frames: 3, damaged: 2, alignments: 2 }
 }
 
 test "the last frame is found however little is left of the one before it" {
@@ -195,12 +195,12 @@ test "a hunt accepts three wrong bits in a marker just when there are check byte
 
 test "nothing is decided until the last check byte has come" {
   bits = blocks_for(coded, 2)
-  expect find(bits[..coded_period - 8], coded).1 == Counts {}
+  expect find(bits[..coded_period - 8], coded).1 == Tally {}
   var synchronizer = Synchronizer(coded)
   _ = synchronizer.push_all(bits[..2 * coded_period - 8])
-  expect synchronizer.counts == Counts { frames: 1, alignments: 1 }
+  expect synchronizer.tally == Tally { frames: 1, alignments: 1 }
   expect synchronizer.finish().is_empty()
-  expect synchronizer.counts == Counts { frames: 1, damaged: 1, alignments: 1 }
+  expect synchronizer.tally == Tally { frames: 1, damaged: 1, alignments: 1 }
   expect find(bits, coded).0.map(found => found.follows_gap) == [true, false]
 }
 
@@ -217,9 +217,9 @@ test "a slip that's repaired costs no frame, but leaves a gap" {
   bits = blocks_for(coded, 4)
   hit = each(0..3)
   at = (hit + 1) * coded_period - 100
-  (frames, counts) = find(bits[..at] + bits[at + each(-64, -3, 3, 64)..], coded)
+  (frames, tally) = find(bits[..at] + bits[at + each(-64, -3, 3, 64)..], coded)
   expect frames.map(found => found.frame.count) == [0, 1, 2, 3]
-  expect frames[hit + 1].follows_gap and counts.alignments == 2
+  expect frames[hit + 1].follows_gap and tally.alignments == 2
 }
 
 test "a block that slips back to where it's due, early enough, is repaired" {

@@ -135,7 +135,7 @@ spec fn are_gaps_marked(before: Synchronizer, frames: [Found], after: Synchroniz
 
 // No damaged frame is forgotten, and the last good frame is no earlier than it was.
 spec fn has_advanced(before: Synchronizer, after: Synchronizer) -> Bool {
-  after.counts.damaged >= before.counts.damaged
+  after.tally.damaged >= before.tally.damaged
     and if before.last_frame_end is some(earlier) {
       after.last_frame_end is some(end) and end >= earlier
     }
