@@ -57,7 +57,7 @@ pub type Synchronizer {
   last_frame_end: Int? = none,
   pub readonly tally: Tally = Tally {},
 }
-  claim @period == 32 + 8 * @layout.block_size()
+  claim @period == period_of(@layout)
   // The bits that a hunt may go back for are never dropped.
   claim @window.start <= @hunt_from
   // An alignment is in step with the last good frame, and has paid for each bad one since.
@@ -169,7 +169,7 @@ fn Synchronizer.step(edit self) -> Found? {
   // frame that uses up the last of its confidence.
   claim if old @state is :locked(before) and (old self).marker_at(before.due) is some(polarity) {
     is_good = (old self).frame_at(before.due, polarity) is not none
-    is_kept = @state is :locked(after) and after.due == before.due + 32 + 8 * @layout.block_size()
+    is_kept = @state is :locked(after) and after.due == before.due + period_of(@layout)
     (result is not none) == is_good and is_kept == (is_good or before.confidence > 1)
   }
 
@@ -184,7 +184,7 @@ fn Synchronizer.step(edit self) -> Found? {
   claim if result is some(found) {
     found.follows_gap == (old @last_frame_end != found.position)
       and @last_frame_end is some(end)
-      and end == found.position + 32 + 8 * @layout.block_size()
+      and end == found.position + period_of(@layout)
   } else {
     @last_frame_end == old @last_frame_end
   }

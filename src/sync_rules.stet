@@ -7,6 +7,9 @@ import cursor/bits { number_at }
 // All that has been pushed.
 pub spec fn Synchronizer.stream(self) -> [u8] { @window.stream }
 
+// The bits from one marker to the next.
+spec fn period_of(layout: Layout) -> Int { 32 + 8 * layout.block_size() }
+
 // The polarity of the marker at `position`, if at most three of its bits are wrong.
 spec fn Synchronizer.marker_in_stream(self, position: Int) -> Polarity? {
   errors = wrong_bits(@window.stream, position, 32)
@@ -59,21 +62,21 @@ spec fn Synchronizer.has_intact_frame(self, position: Int) -> Bool {
 // Whether `position` is a whole number of frames after `end`, and at most `max_between` of them.
 spec fn Synchronizer.is_in_step(self, end: Int, position: Int, max_between: Int) -> Bool {
   any between in 0..4 {
-    between <= max_between and position == end + between * (32 + 8 * @layout.block_size())
+    between <= max_between and position == end + between * period_of(@layout)
   }
 }
 
 // Nothing is left to decide until more of the stream arrives.
 pub spec fn Synchronizer.is_caught_up(self) -> Bool {
   next = if @state is :locked(alignment) { alignment.due } else { @hunt_from }
-  8 * @window.stream.size < next + 32 + 8 * @layout.block_size()
+  8 * @window.stream.size < next + period_of(@layout)
 }
 
 // What comes of a healthy alignment. `frames` were found, and `after` is what's left. All of it is
 // decided by the marker and the frame that are due, so a marker anywhere else has no effect.
 spec fn is_alignment_honored(healthy: Alignment, frames: [Found], after: Synchronizer) -> Bool {
   Alignment { due, confidence, .. } = healthy
-  end = due + 32 + 8 * after.layout.block_size()
+  end = due + period_of(after.layout)
   seen = after.marker_in_stream(due)
   polarity = seen else healthy.polarity
   if 8 * after.window.stream.size < end {
@@ -101,7 +104,7 @@ spec fn has_hunted(frames: [Found], after: Synchronizer) -> Bool {
 spec fn Synchronizer.is_only_hunting(self) -> Bool {
   match @state {
     :hunting => true
-    :coasting(weak) => 8 * @window.stream.size < weak.due + 32 + 8 * @layout.block_size()
+    :coasting(weak) => 8 * @window.stream.size < weak.due + period_of(@layout)
     :locked(_) => false
   }
 }
@@ -116,7 +119,7 @@ spec fn Synchronizer.is_locked_on(self, due: Int, polarity: Polarity, confidence
 // Each of `frames` follows a gap unless it starts just where the frame before it ended, even if an
 // earlier call found that one.
 spec fn are_gaps_marked(before: Synchronizer, frames: [Found], after: Synchronizer) -> Bool {
-  period = 32 + 8 * before.layout.block_size()
+  period = period_of(before.layout)
   after.layout == before.layout
     and every i, found in frames {
       found.follows_gap
@@ -144,7 +147,7 @@ spec fn has_advanced(before: Synchronizer, after: Synchronizer) -> Bool {
 // Whether fewer than 32 bits come after the last good frame, once `frames` have been found too.
 pub spec fn Synchronizer.ends_with_good_frame(self, frames: [Found]) -> Bool {
   if frames.last() is some(last) {
-    8 * @window.stream.size < last.position + 32 + 8 * @layout.block_size() + 32
+    8 * @window.stream.size < last.position + period_of(@layout) + 32
   } else {
     @last_frame_end is some(end) and 8 * @window.stream.size < end + 32
   }
@@ -157,11 +160,7 @@ spec fn is_none_overlooked(before: Synchronizer, frames: [Found], after: Synchro
     is_due = if i == 0 {
       before.last_frame_end is some(end) and before.is_in_step(end, found.position, 3)
     } else {
-      before.is_in_step(
-        frames[i - 1].position + 32 + 8 * before.layout.block_size(),
-        found.position,
-        3,
-      )
+      before.is_in_step(frames[i - 1].position + period_of(before.layout), found.position, 3)
     }
 
     is_due or after.is_barren(before.searched_to(frames[..i]), found.position)
