@@ -167,7 +167,7 @@ fn Synchronizer.step(edit self) -> Found? {
 
   // It stays healthy, and in step, if the marker that's due is there. The one exception is a bad
   // frame that uses up the last of its confidence.
-  claim if old @state is :locked(before) and (old self).marker_at(before.due) is some(polarity) {
+  claim if old @state is :locked(before) and (old self).marker_at(before.due, 3) is some(polarity) {
     is_good = (old self).frame_at(before.due, polarity) is not none
     is_kept = @state is :locked(after) and after.due == before.due + period_of(@layout)
     (result is not none) == is_good and is_kept == (is_good or before.confidence > 1)
@@ -217,19 +217,15 @@ fn Synchronizer.step(edit self) -> Found? {
 fn Synchronizer.hunt(edit self) -> Found? {
   claim (result is not none) == @has_intact_frame(old @hunt_from)
   claim if result is some(found) {
-    @marker_in_stream(found.position) is some(polarity)
+    @marker_in_stream(found.position, 3) is some(polarity)
       and @frame_in_stream(found.position, polarity) == found.reading()
       and @is_locked_on(found.position + @period, polarity, 1)
   }
 
   position = @hunt_from
   @hunt_from += 1
-  polarity = try if @layout.depth is none {
-    marker_polarity(@window.word_at(position), 0)
-  } else {
-    @marker_at(position)
-  }
-
+  max_errors = if @layout.depth is none { 0 } else { max_marker_errors }
+  polarity = try @marker_at(position, max_errors)
   good_frame = try @frame_at(position, polarity)
   @tally.alignments += 1
   @lock_on(good_frame, position, polarity, 1)
@@ -239,7 +235,7 @@ fn Synchronizer.check_due(edit self, alignment: Alignment) -> Found? {
   proved require @state == :locked(alignment) or @state == :coasting(alignment)
 
   Alignment { due, confidence, .. } = alignment
-  seen = @marker_at(due)
+  seen = @marker_at(due, max_marker_errors)
   polarity = seen else alignment.polarity
   if @frame_at(due, polarity) is some(good_frame) {
     return @lock_on(good_frame, due, polarity, min(confidence + 1, max_confidence))
@@ -280,15 +276,11 @@ fn Synchronizer.frame_at(self, position: Int, polarity: Polarity) -> Reading? {
   block.read(@window.bytes_at(position + marker_bits, @layout.block_size(), polarity), @layout)
 }
 
-// The polarity of the marker at `position`, if the bits there are nearly a marker.
-fn Synchronizer.marker_at(self, position: Int) -> Polarity? {
-  claim result == @marker_in_stream(position)
-  claim if @window.start <= position <= @window.end() - 32 {
-    word = @window.word_at(position)
-    (word != 0x1acf_fc1d or result == :upright) and (word != 0xe530_03e2 or result == :inverted)
-  }
+// The polarity of the marker at `position`, if at most `max_errors` of its bits are wrong.
+fn Synchronizer.marker_at(self, position: Int, max_errors: Int) -> Polarity? {
+  claim result == @marker_in_stream(position, max_errors)
 
-  marker_polarity(@window.word_at(position), max_marker_errors)
+  marker_polarity(@window.word_at(position), max_errors)
 }
 
 // Whether the bits that have arrived at `position` are enough to show that no marker is there.

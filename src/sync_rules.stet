@@ -10,10 +10,10 @@ pub spec fn Synchronizer.stream(self) -> [u8] { @window.stream }
 // The bits from one marker to the next.
 spec fn period_of(layout: Layout) -> Int { 32 + 8 * layout.block_size() }
 
-// The polarity of the marker at `position`, if at most three of its bits are wrong.
-spec fn Synchronizer.marker_in_stream(self, position: Int) -> Polarity? {
+// The polarity of the marker at `position`, if at most `max_errors` of its bits are wrong.
+spec fn Synchronizer.marker_in_stream(self, position: Int, max_errors: Int) -> Polarity? {
   errors = wrong_bits(@window.stream, position, 32)
-  if errors <= 3 { :upright } else if errors >= 29 { :inverted } else { none }
+  if errors <= max_errors { :upright } else if errors >= 32 - max_errors { :inverted } else { none }
 }
 
 // Whether as much as has arrived at `position` could be a marker.
@@ -50,7 +50,7 @@ spec fn Synchronizer.is_in_stream(self, found: Found) -> Bool {
 // check bytes, the marker has to be exact.
 spec fn Synchronizer.has_intact_frame(self, position: Int) -> Bool {
   if @layout.depth is not none {
-    polarity = @marker_in_stream(position) else return false
+    polarity = @marker_in_stream(position, 3) else return false
     return @frame_in_stream(position, polarity) is not none
   }
 
@@ -77,7 +77,7 @@ pub spec fn Synchronizer.is_caught_up(self) -> Bool {
 spec fn is_alignment_honored(healthy: Alignment, frames: [Found], after: Synchronizer) -> Bool {
   Alignment { due, confidence, .. } = healthy
   end = due + period_of(after.layout)
-  seen = after.marker_in_stream(due)
+  seen = after.marker_in_stream(due, 3)
   polarity = seen else healthy.polarity
   if 8 * after.window.stream.size < end {
     frames.is_empty() and after.state == :locked(healthy)
