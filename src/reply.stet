@@ -25,18 +25,19 @@ pub fn summary(report: Report) -> Text {
     }
   }
 
-  text + done_line(report.counts)
+  add_done_line(edit text, report.counts)
+  text
 }
 
-fn done_line(counts: Counts) -> Text {
-  var text = "done frames={counts.frames} damaged={counts.damaged} alignments={counts.alignments}"
+fn add_done_line(edit text: Text, counts: Counts) {
+  text.add("done frames={counts.frames} damaged={counts.damaged} alignments={counts.alignments}")
   text.add(" segments={counts.segments} malformed={counts.malformed} corrupt={counts.corrupt}")
   text.add(" breaks={counts.breaks}")
   if counts.repairs is some(repairs) {
     text.add(" repaired={repairs.repaired} corrected={repairs.corrected}")
   }
 
-  text + "\n"
+  text.add("\n")
 }
 
 fn label_text(label: Label) -> Text { "{label.id} {label.size} {label.checksum.hex(8)}" }
