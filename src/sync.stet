@@ -298,6 +298,8 @@ fn marker_polarity(word: u32, max_errors: Int) -> Polarity? {
   }
 
   errors = (word ^ marker).count_ones()
-  if errors <= max_errors { return :upright }
-  if marker_bits - errors <= max_errors { :inverted } else { none }
+
+  // A hunt asks at every bit, so the usual answer takes just one branch.
+  if min(errors, marker_bits - errors) > max_errors { return none }
+  if errors <= max_errors { :upright } else { :inverted }
 }
