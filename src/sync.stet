@@ -133,7 +133,7 @@ fn Synchronizer.can_step(self) -> Bool { @next_position() + @period <= @window.e
 
 fn Synchronizer.catch_up(edit self) -> List<Found> {
   claim @is_caught_up() and @window.stream == old @window.stream
-  claim if old @state is :locked(healthy) and @window.end() < healthy.due + 2 * @period {
+  claim if old @state is :locked(healthy) and not @has_backlog(healthy) {
     is_alignment_honored(healthy, result, self)
   }
 
@@ -147,7 +147,7 @@ fn Synchronizer.catch_up(edit self) -> List<Found> {
 
   var frames = List<Found>()
   while @can_step() {
-    invariant if old @state is :locked(healthy) and @window.end() < healthy.due + 2 * @period {
+    invariant if old @state is :locked(healthy) and not @has_backlog(healthy) {
       (frames.is_empty() and @state == old @state) or is_alignment_honored(healthy, frames, self)
     }
 
@@ -162,49 +162,22 @@ fn Synchronizer.catch_up(edit self) -> List<Found> {
 fn Synchronizer.step(edit self) -> Found? {
   proved require not @is_caught_up()
 
-  // Whatever the data holds, a healthy alignment yields no frame but the one that's due.
-  claim if old @state is :locked(before) and result is some(found) { found.position == before.due }
-
-  // It stays healthy, and in step, if the marker that's due is there. The one exception is a bad
-  // frame that uses up the last of its confidence.
-  claim if old @state is :locked(before) and (old self).marker_at(before.due, 3) is some(polarity) {
-    is_good = (old self).frame_at(before.due, polarity) is not none
-    is_kept = @state is :locked(after) and after.due == before.due + period_of(@layout)
-    (result is not none) == is_good and is_kept == (is_good or before.confidence > 1)
+  // This is rule 1. A hunt that went back may leave a backlog, where the callers' claims say
+  // nothing, so it's stated for every step. The step that ends an alignment yields no frame.
+  claim if old @state is :locked(healthy) {
+    if @ends_health(healthy) {
+      result is none and @state is not :locked(_) and (@has_backlog(healthy) or @is_only_hunting())
+    } else {
+      is_alignment_honored(healthy, listed(result), self)
+    }
   }
 
-  claim if old @state is :locked(healthy) and @window.end() < healthy.due + 2 * @period {
-    is_alignment_honored(healthy, if result is some(found) { [found] } else { [] }, self)
-  }
-
-  claim if (old self).is_only_hunting() and result is none { @is_only_hunting() }
-  claim has_advanced(old self, self)
-
-  // A frame follows a gap unless it starts just where the last one ended.
-  claim if result is some(found) {
-    found.follows_gap == (old @last_frame_end != found.position)
-      and @last_frame_end is some(end)
-      and end == found.position + period_of(@layout)
-  } else {
-    @last_frame_end == old @last_frame_end
-  }
-
-  // A position is passed only if no intact frame is there, or for a good frame that was due.
-  claim @window.stream == old @window.stream and @layout == old @layout
+  // `catch_up` builds its claims of many steps from these.
+  claim if (old self).is_only_hunting() { has_hunted(listed(result), self) }
+  claim has_advanced(old self, self) and @window.stream == old @window.stream
+  claim are_gaps_marked(old self, listed(result), self)
+  claim is_hunt_moved_rightly(old self, result, self)
   claim if result is some(found) { @is_in_stream(found) }
-  claim if result is some(found) {
-    @hunt_from == found.position + 1
-      and (found.position == old @hunt_from
-        or old @last_frame_end is some(end) and @is_in_step(end, found.position, 3))
-  } else {
-    @hunt_from == old @hunt_from
-      or @hunt_from == old @hunt_from + 1 and not @has_intact_frame(old @hunt_from)
-  }
-
-  // Only a healthy alignment may go past the hunt to the frame that's due.
-  claim if old @state is not :locked(_) and result is some(found) {
-    found.position == old @hunt_from
-  }
 
   match @state {
     :locked(alignment) => @check_due(alignment)

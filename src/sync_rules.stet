@@ -77,22 +77,37 @@ pub spec fn Synchronizer.is_caught_up(self) -> Bool {
 spec fn is_alignment_honored(healthy: Alignment, frames: [Found], after: Synchronizer) -> Bool {
   Alignment { due, confidence, .. } = healthy
   end = due + period_of(after.layout)
-  seen = after.marker_in_stream(due, 3)
-  polarity = seen else healthy.polarity
+  polarity = after.marker_in_stream(due, 3) else healthy.polarity
   if 8 * after.window.stream.size < end {
     frames.is_empty() and after.state == :locked(healthy)
+  } else if after.ends_health(healthy) {
+    has_hunted(frames, after)
   } else if after.frame_in_stream(due, polarity) is some(good) {
     // A good frame is kept even if its marker is spoiled.
     frames is [found]
       and found.reading() == good
       and found.position == due
       and after.is_locked_on(end, polarity, min(confidence + 1, 4))
-  } else if seen is not none and confidence > 1 {
-    frames.is_empty() and after.is_locked_on(end, polarity, confidence - 1)
   } else {
-    // A bad frame had no marker, or took the last point.
-    has_hunted(frames, after)
+    frames.is_empty() and after.is_locked_on(end, polarity, confidence - 1)
   }
+}
+
+// Whether the frame that's due is bad, and either has no marker or takes the last point.
+spec fn Synchronizer.ends_health(self, healthy: Alignment) -> Bool {
+  seen = @marker_in_stream(healthy.due, 3)
+  @frame_in_stream(healthy.due, seen else healthy.polarity) is none
+    and (seen is none or healthy.confidence == 1)
+}
+
+// Whether the block after the one that's due has arrived too.
+spec fn Synchronizer.has_backlog(self, healthy: Alignment) -> Bool {
+  8 * @window.stream.size >= healthy.due + 2 * period_of(@layout)
+}
+
+// What one step found, in the form that the terms for many steps take.
+spec fn listed(step: Found?) -> [Found] {
+  if step is some(found) { [found] } else { [] }
 }
 
 // A hunt has either found a frame, or is still going on.
@@ -150,6 +165,20 @@ pub spec fn Synchronizer.ends_with_good_frame(self, frames: [Found]) -> Bool {
     8 * @window.stream.size < last.position + period_of(@layout) + 32
   } else {
     @last_frame_end is some(end) and 8 * @window.stream.size < end + 32
+  }
+}
+
+// One step takes the hunt past a position only if no intact frame is there, or to just after the
+// start of the frame that it found. Only a healthy alignment may skip ahead to that frame.
+spec fn is_hunt_moved_rightly(before: Synchronizer, step: Found?, after: Synchronizer) -> Bool {
+  if step is some(found) {
+    is_due = before.state is :locked(_)
+      and before.last_frame_end is some(end)
+      and before.is_in_step(end, found.position, 3)
+    after.hunt_from == found.position + 1 and (found.position == before.hunt_from or is_due)
+  } else {
+    after.hunt_from == before.hunt_from
+      or after.hunt_from == before.hunt_from + 1 and not after.has_intact_frame(before.hunt_from)
   }
 }
 
