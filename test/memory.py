@@ -9,8 +9,8 @@ import struct
 import sys
 
 sys.dont_write_bytecode = True
-from run import ADDRESS, LARGEST_SEGMENT, MIB, handed_over, running_server
-from orbiter import APID, Caller, frames, packet  # Importing run put the demo on the path.
+from support.demo import APID, Caller, frames, packet
+from support.server import ADDRESS, LARGEST_SEGMENT, MIB, handed_over, running_server
 
 # A follower's file counts toward the quota until the end of the frame that finishes it.
 END_OF_FRAME = packet(APID + 1, bytes(1105))

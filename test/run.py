@@ -1,13 +1,8 @@
 #!/usr/bin/env python3
 """Checks the built server for what a simulation can't show: real sockets, size and load."""
-import binascii
 import concurrent.futures
 import contextlib
-import functools
 import itertools
-import operator
-import os
-import pathlib
 import random
 import socket
 import subprocess
@@ -15,26 +10,9 @@ import sys
 import time
 
 sys.dont_write_bytecode = True
-sys.path.insert(0, str(pathlib.Path(__file__).resolve().parent.parent / "demo"))
-from orbiter import MARKER, Caller, file_packets, frames, transfer
-
-ADDRESS = ("127.0.0.1", int(os.environ["PORT"]))
-COMMAND = [os.environ["PROGRAM"], "--listen", "%s:%d" % ADDRESS]
-MIB = 1 << 20
-LARGEST_SEGMENT = 65520
-
-
-@contextlib.contextmanager
-def running_server(*options, **settings):
-    command = [*COMMAND, *options]
-    server = subprocess.Popen(command, stdout=subprocess.PIPE, env=os.environ | settings)
-    try:
-        assert server.stdout.readline().startswith(b"listening on")
-        yield
-        server.terminate()
-        assert server.wait(10) == 0
-    finally:
-        server.kill()
+from support.demo import MARKER, Caller, file_packets, frames, transfer
+from support.encoder import coded_stream
+from support.server import ADDRESS, COMMAND, LARGEST_SEGMENT, MIB, handed_over, running_server
 
 
 def clean_stream(contents):
@@ -153,13 +131,6 @@ def play_files(caller, files):
     caller.send(frames_of_files(files))
 
 
-def handed_over(files):
-    return b"".join(
-        b"file %d %d %08x\n%s\n" % (file_id, len(contents), binascii.crc32(contents), contents)
-        for file_id, contents in files.items()
-    )
-
-
 def expect_refusal(caller, files):
     """The rest of the conversation is these files and the quota's error."""
     assert caller.replies.read() == handed_over(files) + b"error over quota\n"
@@ -223,51 +194,6 @@ def check_long_followed_command():
     """One command's files are more than its connection may hold, so they can't wait for its end."""
     files = numbered_files(100, 500_000)
     expect_followed(files, [b"".join(frames_of_files(files))])
-
-
-def product(a, b):
-    """Multiplies in the Reed-Solomon code's field."""
-    total = 0
-    for bit in reversed(range(8)):
-        total = total << 1 ^ (0x187 if total & 0x80 else 0) ^ (a if b >> bit & 1 else 0)
-    return total
-
-
-def dual(element):
-    basis = bytes.fromhex("8DEFEC86FA99AF7B")
-    return functools.reduce(operator.xor, (basis[i] for i in range(8) if element << i & 0x80), 0)
-
-
-@functools.cache
-def generator_multiples():
-    """For each byte, the generator's lower 32 coefficients times it, as one number."""
-    generator = [1]
-    for j in range(112, 144):
-        root = functools.reduce(product, [2] * (11 * j), 1)
-        generator = [a ^ product(b, root) for a, b in zip(generator + [0], [0] + generator)]
-    rows = {dual(a): bytes(dual(product(a, b)) for b in generator[1:]) for a in range(256)}
-    return [int.from_bytes(rows[byte], "big") for byte in range(256)]
-
-
-def check_bytes(message):
-    rest, multiples = 0, generator_multiples()
-    for byte in message:
-        rest = (rest << 8 & (1 << 256) - 1) ^ multiples[rest >> 248 ^ byte]
-    return rest.to_bytes(32, "big")
-
-
-def coded_stream(marked_frames):
-    """The stream for --rs-depth 5 --randomized."""
-    bits = [1] * 8
-    while len(bits) < 8 * 1275:
-        bits.append(bits[-1] ^ bits[-3] ^ bits[-5] ^ bits[-8])
-    sequence, stream = int("".join(map(str, bits)), 2), bytearray()
-    for marked in marked_frames:
-        block = bytearray(marked[4:] + bytes(160))
-        for first in range(5):
-            block[1115 + first :: 5] = check_bytes(block[first:1115:5])
-        stream += MARKER + (int.from_bytes(block, "big") ^ sequence).to_bytes(1275, "big")
-    return stream
 
 
 def check_large_repair():
