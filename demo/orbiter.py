@@ -21,12 +21,17 @@ def packet(apid, payload):
     return struct.pack(">HHH", apid, 0xC000, len(payload) - 1) + payload
 
 
+def segment(label, offset, data):
+    """The packet for part of a file. The label is the file's id, size and CRC-32."""
+    return packet(APID, struct.pack(">IIII", *label, offset) + data)
+
+
 def file_packets(file_id, contents, ranges, segment_size=1000):
-    label = struct.pack(">III", file_id, len(contents), binascii.crc32(contents))
+    label = (file_id, len(contents), binascii.crc32(contents))
     for start, end in ranges:
         for offset in range(start, end, segment_size):
             data = contents[offset : min(offset + segment_size, end)]
-            yield packet(APID, label + struct.pack(">I", offset) + data)
+            yield segment(label, offset, data)
 
 
 def frame(count, pointer, data):

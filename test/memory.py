@@ -1,23 +1,17 @@
 #!/usr/bin/env python3
 """Checks that a caller within its quota is served in the memory that README.md says to allow."""
 import binascii
-import concurrent.futures
 import itertools
 import random
-import socket
-import struct
 import sys
 
 sys.dont_write_bytecode = True
-from support.demo import APID, Caller, frames, packet
-from support.server import ADDRESS, LARGEST_SEGMENT, MIB, handed_over, running_server
+from support.demo import APID, frames, packet, segment
+from support.replies import expect_followed
+from support.server import LARGEST_SEGMENT, MIB, running_server
 
 # A follower's file counts toward the quota until the end of the frame that finishes it.
 END_OF_FRAME = packet(APID + 1, bytes(1105))
-
-
-def server_for_one_caller(quota_mib):
-    return running_server(f"--quota-mib={quota_mib}", STET_MEMORY=f"{3 * quota_mib + 32}M")
 
 
 class File:
@@ -26,23 +20,13 @@ class File:
         self.label = (file_id, size, binascii.crc32(self.contents))
 
     def segment(self, offset, size):
-        header = struct.pack(">IIII", *self.label, offset)
-        return packet(APID, header + self.contents[offset : offset + size])
-
-    def handed_over(self):
-        return handed_over({self.id: self.contents})
+        return segment(self.label, offset, self.contents[offset : offset + size])
 
 
-def reply_to_follower(packets):
-    """All that comes for `follow`, these packets and `end`."""
-    caller = Caller(ADDRESS)
-    with concurrent.futures.ThreadPoolExecutor(1) as pool:
-        reply = pool.submit(caller.replies.read)
-        caller.socket.sendall(b"follow\n")
-        caller.send([b"".join(frames(packets))])
-        caller.socket.sendall(b"end\n")
-        caller.socket.shutdown(socket.SHUT_WR)
-        return reply.result()
+def report_after(files, playback, quota_mib):
+    """The lines for `end`, once a follower has had its files from a server with memory for one."""
+    with running_server(f"--quota-mib={quota_mib}", STET_MEMORY=f"{3 * quota_mib + 32}M"):
+        return expect_followed({file.id: file.contents for file in files}, [playback])
 
 
 def check_growing_segments(quota_mib, size, slow_end, segments):
@@ -59,11 +43,7 @@ def check_growing_segments(quota_mib, size, slow_end, segments):
                     yield slow.segment(slow_at, step)
                     slow_at += step
 
-    with server_for_one_caller(quota_mib):
-        reply = reply_to_follower(packets())
-    expected = b"".join(file.handed_over() for file in files)
-    assert reply.startswith(expected)
-    partial, replay, done = reply[len(expected) :].decode().splitlines()
+    partial, replay, done = report_after(files, b"".join(frames(packets())), quota_mib)
     assert (partial, replay) == ("partial %d %d %08x" % slow.label, f"replay 99 {slow_end} {size}")
     assert done.startswith("done ") and f" segments={segments} " in done, done
 
@@ -108,16 +88,15 @@ def drawn_playback(rng, quota, finished):
     finished.append(largest)
     yield END_OF_FRAME
     for hole in range(room_for(quota - 1024, 1, 1)):
-        yield packet(APID, struct.pack(">IIII", 2**32 - 1, 2**32 - 1, 0, 2**31 + 2 * hole) + b"x")
+        yield segment((2**32 - 1, 2**32 - 1, 0), 2**31 + 2 * hole, b"x")
 
 
 def check_drawn_playback(seed, quota_mib=32):
     finished = []
-    with server_for_one_caller(quota_mib):
-        reply = reply_to_follower(drawn_playback(random.Random(seed), quota_mib * MIB, finished))
-    expected = b"".join(file.handed_over() for file in finished)
-    assert reply.startswith(expected + b"partial "), seed
-    assert reply.endswith(b" malformed=0 corrupt=0 breaks=0\n"), seed
+    playback = b"".join(frames(drawn_playback(random.Random(seed), quota_mib * MIB, finished)))
+    report = report_after(finished, playback, quota_mib)
+    assert report[0].startswith("partial "), seed
+    assert report[-1].endswith(" malformed=0 corrupt=0 breaks=0"), seed
 
 
 def main():

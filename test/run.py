@@ -12,7 +12,8 @@ import time
 sys.dont_write_bytecode = True
 from support.demo import MARKER, Caller, file_packets, frames, transfer
 from support.encoder import coded_stream
-from support.server import ADDRESS, COMMAND, LARGEST_SEGMENT, MIB, handed_over, running_server
+from support.replies import expect_followed, handed_over
+from support.server import ADDRESS, COMMAND, LARGEST_SEGMENT, MIB, running_server
 
 
 def clean_stream(contents):
@@ -170,21 +171,16 @@ def check_stray_lines():
         assert caller.replies.read() == handed_over(files) + b"error bad command\n"
 
 
-def expect_followed(files, stream):
-    """These files come while the stream is sent, with no command after it, and only once."""
-    caller, expected = Caller(ADDRESS), handed_over(files)
-    caller.socket.sendall(b"follow\n")
-    with concurrent.futures.ThreadPoolExecutor(1) as pool:
-        sending = pool.submit(caller.send, stream)
-        assert caller.replies.read(len(expected)) == expected
-        sending.result()
-    assert caller.end()[:2] == ({}, {})
+def expect_all_followed(files, stream):
+    """A follower gets these files, and has nothing left to replay."""
+    [done] = expect_followed(files, stream)
+    assert done.startswith("done "), done
 
 
 def check_many_followers():
     def follow(number):
         files = numbered_files(30, 100_000 + number)
-        expect_followed(files, frames_of_files(files))
+        expect_all_followed(files, frames_of_files(files))
 
     with concurrent.futures.ThreadPoolExecutor(8) as pool:
         list(pool.map(follow, range(8)))
@@ -193,7 +189,7 @@ def check_many_followers():
 def check_long_followed_command():
     """One command's files are more than its connection may hold, so they can't wait for its end."""
     files = numbered_files(100, 500_000)
-    expect_followed(files, [b"".join(frames_of_files(files))])
+    expect_all_followed(files, [b"".join(frames_of_files(files))])
 
 
 def check_large_repair():

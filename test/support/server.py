@@ -1,5 +1,4 @@
-"""Runs the built server, and says what it should send."""
-import binascii
+"""Runs the built server."""
 import contextlib
 import os
 import subprocess
@@ -21,10 +20,3 @@ def running_server(*options, **settings):
         assert server.wait(10) == 0
     finally:
         server.kill()
-
-
-def handed_over(files):
-    return b"".join(
-        b"file %d %d %08x\n%s\n" % (file_id, len(contents), binascii.crc32(contents), contents)
-        for file_id, contents in files.items()
-    )
