@@ -1,13 +1,90 @@
 # Files From Slipping Bits
 
-A TCP server that recovers files from a recorder's raw playback, even where its bits slip or invert, and repairs wrong bits if the recorder sends Reed-Solomon check bytes. You send it the playback, and it answers with the finished files and the byte ranges to play again.
+This is a TCP server for a team that gets files back from an orbiter's recorder. The recorder's playback arrives as a raw stream of bits, which may slip sideways or invert after a fade. You send the server that stream. It finds the frames in it, repairs wrong bits if the recorder sends Reed-Solomon check bytes, and puts the files together. It answers with the files that are finished, and the byte ranges to play again for those that aren't.
 
-    stet build
-    tmp/main --listen 127.0.0.1:9000
+Its main rules are proved, such as that a file is whole and that just the missing bytes are asked for. [What's proved](#whats-proved) gives them all, and [What's only tested](#whats-only-tested) gives the rest.
 
-To see it work, have the demo orbiter play a file over a bad link, and replay what the server asks for:
+## Running it
 
-    python3 demo/orbiter.py 127.0.0.1:9000 tmp/main
+Build the server and start it. **Leave it running,** and use a second terminal to talk to it. Ctrl-C stops it.
+
+```sh
+stet build
+tmp/main --listen 127.0.0.1:9000 --frame-size 36
+```
+
+It prints `listening on 127.0.0.1:9000`. These frames are tiny, so that each fits on a line below.
+
+### A short conversation
+
+File 7 is `Hello, Mars!`, and each of three frames carries four bytes of it. This script sends a playback whose second frame has lost a byte, and then a replay of that frame. It marks the lines that it sends with `>`, and those that it gets with `<`.
+
+```sh
+python3 - <<'EOF'
+import socket
+
+playback = """
+1ACFFC1D40010000000000000064C0000013000000070000000C2738C5570000000048656C6C2289
+1ACFFC1D40010000010000000064C0000013000000070000000C2738C557000000046F204D3B2D
+1ACFFC1D40010000020000000064C0000013000000070000000C2738C5570000000861727321BA74"""
+replay = """
+1ACFFC1D40010000010000000064C0000013000000070000000C2738C557000000046F2C204D3B2D"""
+
+server = socket.create_connection(("127.0.0.1", 9000))
+replies = server.makefile()
+for stream in map(bytes.fromhex, [playback, replay]):
+    print(f"> data {len(stream)}\n> end")
+    server.sendall(b"data %d\n" % len(stream) + stream + b"end\n")
+    for line in replies:
+        print("<", line, end="")
+        if line.startswith("done "):
+            break
+EOF
+```
+
+The playback gets a range to replay, and the replay gets the file. The bytes after each `data` line aren't shown.
+
+```text
+> data 119
+> end
+< partial 7 12 2738c557
+< replay 7 4 8
+< done frames=2 damaged=1 alignments=2 segments=2 malformed=0 corrupt=0 breaks=1
+> data 40
+> end
+< file 7 12 2738c557
+< Hello, Mars!
+< done frames=1 damaged=0 alignments=1 segments=1 malformed=0 corrupt=0 breaks=0
+```
+
+### A whole file over a bad link
+
+The demo orbiter plays any file over a link that slips, inverts and fades, and replays what the server asks for. It needs a server with the default frames, so stop the first one and leave this one running:
+
+```sh
+tmp/main --listen 127.0.0.1:9000
+```
+
+Then run the demo in the second terminal, from the same folder:
+
+```sh
+seq 30000 > tmp/numbers.txt
+python3 demo/orbiter.py 127.0.0.1:9000 tmp/numbers.txt
+```
+
+This file takes a playback and two replays:
+
+```text
+done frames=147 damaged=23 alignments=10 segments=149 malformed=0 corrupt=0 breaks=9
+  files finished: 0, bytes to replay: 20000
+done frames=17 damaged=5 alignments=3 segments=16 malformed=0 corrupt=0 breaks=2
+  files finished: 0, bytes to replay: 4000
+done frames=4 damaged=0 alignments=1 segments=4 malformed=0 corrupt=0 breaks=0
+  files finished: 1, bytes to replay: 0
+every file came back unchanged
+```
+
+### Options
 
 | Option | Default | Meaning |
 |-|-|-|

@@ -1,11 +1,12 @@
 // Reports, the replays that they ask for, and replays on later passes.
 import tasks
 import server/scenarios
-import ../main { with_server }
+import ../main { with_options, with_server }
 import ../recorder
 import ./caller { data_command, done, play, send }
 import ./playbacks {
-  apid, digits, handed_over, label, marked, numbered_file, played, slipped_playback, slipped_report,
+  apid, digits, from_hex, handed_over, label, marked, numbered_file, played, slipped_playback,
+  slipped_report,
 }
 
 // Plays part of a file of 3,249 bytes. Each 1,083 bytes of it fill one frame.
@@ -27,6 +28,23 @@ fn later_pass(playbacks: [List<u8>]) -> Text {
   for playback in playbacks { reply = play("a", playback) }
   scenarios.close("a")
   reply
+}
+
+test "the conversation in README.md goes as shown" with scenarios {
+  frames = [
+    "1ACFFC1D40010000000000000064C0000013000000070000000C2738C5570000000048656C6C2289",
+    "1ACFFC1D40010000010000000064C0000013000000070000000C2738C557000000046F2C204D3B2D",
+    "1ACFFC1D40010000020000000064C0000013000000070000000C2738C5570000000861727321BA74",
+  ].map(hex => from_hex(hex))
+  var playback = frames.flatten()
+  playback.remove(75)
+  with_options("--frame-size 36", () => {
+    expect play("a", playback)
+      == "partial 7 12 2738c557\nreplay 7 4 8\n"
+        + done(frames: 2, damaged: 1, alignments: 2, segments: 2, breaks: 1)
+    expect play("a", frames[1])
+      == "file 7 12 2738c557\nHello, Mars!\n" + done(frames: 1, alignments: 1, segments: 1)
+  })
 }
 
 test "a slip is answered with a range, and its replay with the file" with scenarios {
