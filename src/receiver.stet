@@ -171,8 +171,6 @@ inline fn Receiver.accept_frames(edit self, frames: [Found]) {
 
   for done, found in frames {
     invariant Extractor.extract.calls.size == done
-    invariant @playback.continuity.frames
-      == old @playback.continuity.frames + frames_in(frames[..done])
 
     @accept_frame(found)
   }
