@@ -184,7 +184,7 @@ The compiler proves these rules for every input and with any of the options, unl
 9. **With `--rs-depth`, a block with at most 16 wrong bytes in each codeword is repaired to the frame that was sent,** even if its damage passes the CRC. The number of bytes corrected is just the number that were wrong. This is proved of the decoder itself, for the code that's described above, and so is that it never panics on a codeword. The block has to be read where it lies, and in its own polarity. The markers decide both, as in rules 1 and 6, and have no check bytes.
 10. **With `--rs-depth`, a block that can't be repaired gives no frame,** and files are made only from frames. Every frame comes from valid codewords, each within 16 bytes of what arrived. That a repaired codeword is valid is checked on every repair.
 11. **Each finished file is sent once, in order.** Whenever the server reads a command or more playback, each finished file has either been sent once or is still waiting. They're sent in the order that they were finished, whether by a report, by `follow` or before an error.
-12. **A bad line, silence or the quota costs no finished file.** No playback or `want` loses or changes a file that's waiting, and the next report or `follow` has them all. `error bad command`, `error idle` and `error over quota` are sent only once every finished file has been. Once you're over the quota, no segment or `want` reaches a file, and unless you follow, you have to ask for those that are waiting. A report ends in the quota's error just when you're over.
+12. **Finished files come before the error for a bad line, silence or the quota.** No playback or `want` loses or changes a file that's waiting, and the next report or `follow` has them all. `error bad command`, `error idle` and `error over quota` are sent only once every finished file has been. Once you're over the quota, no segment or `want` reaches a file, and unless you follow, you have to ask for those that are waiting. A report ends in the quota's error just when you're over.
 13. **A follower isn't left waiting.** After `follow`, each finished file is sent before the server reads another command or more playback. A file isn't finished until its frames have been found, which after a slip may take more playback, or `end`. Once you follow and are over the quota, the server takes no other command and no more playback. It cuts a `data` command short for the quota only then, and only after every finished file has been sent.
 
 It's also proved that blocks are your stream's own bits, at any position and in either polarity, and that the headers of frames, packets and segments are read as laid out above.
